@@ -1,0 +1,18 @@
+# Notes
+
+## Open questions
+- **Does the old function know the limits?** SPEC.md says that it "always takes the shorter turn". Here that's the shorter of the turns that end within the limits, so it can only be caught out while tracking. If the real one also turns into a limit, the report understates the interruptions avoided.
+- **What happens after an interruption?** Here the exposure is given up, and the telescope goes to the next target from where both axes stopped. If the operators unwind and resume, the old rule costs more turning than the report says.
+- **Should the choice look ahead to later targets?** Here it considers one exposure at a time. That never costs an exposure, but another choice might save turning later in the night.
+
+## Rules that must always hold
+1. The telescope points where I asked: each chosen position is the requested direction plus a whole number of turns, on the mount and on the rotator.
+2. Neither axis is sent past a limit, at the start or for as long as I'm told that tracking can last.
+3. If any starting choice can finish my exposure, one of those is chosen.
+4. If none can, I'm told how long tracking can last, and no other choice would last longer.
+5. The telescope never goes the long way round for nothing.
+6. A track that crosses 0° or 360° is followed smoothly, and one that could mean either way round is refused.
+7. The comparison is fair: the old choices come from the C function, each rule carries on from where it left the telescope, and both are judged in the same way.
+
+## Other rules
+- If two choices are equally good and equally near, both rules take the lower position.
