@@ -17,6 +17,9 @@ pub type Track {
 }
   claim @points.size > 0 and @points[0] == Point { time: 0, offset: 0 }
   claim every i in 1..@points.size { is_smooth(@points[i - 1], @points[i]) }
+  claim every j in 0..@points.size {
+    every i in 0..j { @points[i].time < @points[j].time }
+  }
   claim is_same_direction(@first_direction + @points[@points.size - 1].offset, @last_direction)
 
 pub spec fn is_smooth(from: Point, to: Point) -> Bool {

@@ -1,0 +1,34 @@
+import ./helpers { track_through }
+
+const mount = Axis { low: -270, high: 270, speed: 2 }
+
+test "a track within the limits lasts for the whole exposure" {
+  expect mount.tracking_time(track_through([250, 260, 280]), -110) == 200
+  expect mount.tracking_time(track_through([250]), 250) == 0
+}
+
+test "tracking stops between two samples, at either limit" {
+  expect mount.tracking_time(track_through([250, 260, 280]), 250) == 150
+  expect mount.tracking_time(track_through([100, 60]), -260) == 25
+}
+
+test "the time is rounded down" {
+  expect mount.tracking_time(track_through([250, 280]), 250) == 66.666
+  expect mount.tracking_time(track_through([260, 270.000001]), 260) == 99.999
+}
+
+test "an axis may touch a limit, and stand there" {
+  expect mount.tracking_time(track_through([260, 270, 270, 260]), 260) == 300
+  expect mount.tracking_time(track_through([260, 270, 270, 271]), 260) == 200
+  expect mount.tracking_time(track_through([270, 271]), 270) == 0
+}
+
+test "a track that passes a limit and comes back is stopped" {
+  expect mount.tracking_time(track_through([260, 280, 260]), 260) == 50
+}
+
+test "the longest exposure and the widest step don't overflow" {
+  var track = Track.new(0)
+  track.add(1_000_000, 179.999999)
+  expect Axis { low: -3600, high: 179.999998, speed: 1 }.tracking_time(track, 0) == 999_999.994
+}
