@@ -11,11 +11,16 @@ pub spec fn is_same_direction(a: Degrees, b: Degrees) -> Bool {
   (a.units - b.units) % 360_000_000 == 0
 }
 
+// Returns how far it is from one direction to another, going the way that angles increase.
+pub fn turn_up(from: Angle, to: Angle) -> Degrees {
+  Degrees.units((to - from).units.floor_mod(full_turn.units))
+}
+
 // Returns the turn of less than 180° from one direction to another, or none if they're opposite.
 pub fn step_between(from: Angle, to: Angle) -> Degrees? {
   claim (result is none) == is_same_direction(from + 180, to)
   claim if result is some(step) { -180 < step < 180 and is_same_direction(from + step, to) }
 
-  up = Degrees.units((to - from).units.floor_mod(full_turn.units))
+  up = turn_up(from, to)
   if up < 180 { up } else if up > 180 { up - full_turn } else { none }
 }

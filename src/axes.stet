@@ -1,5 +1,5 @@
 // One axis, which is the mount or the rotator, and how long it can follow a track.
-import ./angles { Angle, Degrees }
+import ./angles { Angle, Degrees, full_turn, is_same_direction, turn_up }
 import ./tracks { Elapsed, Point, Seconds, Track, is_smooth }
 
 // In degrees a second.
@@ -10,6 +10,29 @@ pub data Axis { low: Angle, high: Angle, speed: Speed }
   where low < high, "needs `low` to be below `high`"
 
 pub fn Axis.allows(self, position: Degrees) -> Bool { @low <= position <= @high }
+
+pub spec fn Axis.can_start_at(self, track: Track, position: Angle) -> Bool {
+  @low <= position <= @high and is_same_direction(position, track.first_direction)
+}
+
+// Returns every position within the limits that faces the start of the track, lowest first.
+pub fn Axis.starts(self, track: Track) -> List<Angle> {
+  claim every position: Angle { result.has(position) == @can_start_at(track, position) }
+
+  var starts = List<Angle>()
+  var next = @low + turn_up(@low, track.first_direction)
+  while next <= @high {
+    invariant next >= @low and is_same_direction(next, track.first_direction)
+    invariant every position: Angle {
+      starts.has(position) == (@can_start_at(track, position) and position < next)
+    }
+
+    starts.push(next)
+    next += full_turn
+  }
+
+  starts
+}
 
 // Whether the axis is within its limits at a time between two points. The position is multiplied
 // by the time between them, so that nothing is rounded.
@@ -68,4 +91,39 @@ fn Axis.time_at_limit(self, start: Angle, from: Point, to: Point) -> Elapsed {
   step = to.offset - from.offset
   room = if step > 0 { @high - position } else { position - @low }
   from.time + Seconds.units((to.time - from.time).units * room.units / step.abs().units)
+}
+
+// Returns the longest that any start can follow the track, or none if its start is out of reach.
+pub fn Axis.longest_tracking_time(self, track: Track) -> Elapsed? {
+  claim every start: Angle {
+    if @can_start_at(track, start) {
+      result is some(longest) and @tracking_time(track, start) <= longest
+    }
+  }
+
+  claim if result is some(longest) {
+    any start: Angle {
+      @can_start_at(track, start) and @tracking_time(track, start) == longest
+    }
+  }
+
+  @starts(track).map(start => @tracking_time(track, start)).max()
+}
+
+pub spec fn Axis.lasts_from(self, track: Track, start: Angle, needed: Elapsed) -> Bool {
+  @can_start_at(track, start) and @tracking_time(track, start) >= needed
+}
+
+// Of the starts that can follow the track for the `needed` time, returns the nearest to `current`.
+pub fn Axis.nearest_start(self, track: Track, current: Angle, needed: Elapsed) -> Angle? {
+  claim if result is some(nearest) { @lasts_from(track, nearest, needed) }
+  claim every start: Angle {
+    if @lasts_from(track, start, needed) {
+      result is some(nearest) and (nearest - current).abs() <= (start - current).abs()
+    }
+  }
+
+  @starts(track)
+    .filter(start => @tracking_time(track, start) >= needed)
+    .min_by(start => (start - current).abs())
 }

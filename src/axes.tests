@@ -32,3 +32,22 @@ test "the longest exposure and the widest step don't overflow" {
   track.add(1_000_000, 179.999999)
   expect Axis { low: -3600, high: 179.999998, speed: 1 }.tracking_time(track, 0) == 999_999.994
 }
+
+test "a direction may be reached in no way, one way or several" {
+  expect mount.starts(Track.new(0)) == [0]
+  expect mount.starts(Track.new(each(90, -270, 3330))) == [-270, 90]
+  expect Axis { low: -360, high: 360, speed: 1 }.starts(Track.new(0)) == [-360, 0, 360]
+  expect Axis { low: -135, high: 135, speed: 1 }.starts(Track.new(180)) == []
+}
+
+test "the nearest start is taken only if it lasts long enough" {
+  track = track_through([250, 260, 280])
+  expect mount.longest_tracking_time(track) == 200
+  expect mount.nearest_start(track, 240, 150) == 250
+  expect mount.nearest_start(track, 240, 150.001) == -110
+  expect mount.nearest_start(track, 240, 200.001) is none
+}
+
+test "the lower of two equally near starts is taken" {
+  expect mount.nearest_start(Track.new(180), 0, 0) == -180
+}
