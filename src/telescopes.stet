@@ -1,0 +1,96 @@
+// The new rule, which chooses a start for both axes by looking at the whole exposure.
+import ./angles { Angle }
+import ./axes { Axis }
+import ./tracks { Elapsed, Track }
+
+pub data Telescope { mount: Axis, rotator: Axis }
+
+// Where both axes stand.
+pub data Pose { mount: Angle, rotator: Angle }
+
+pub data Observation { target: Text, mount: Track, rotator: Track }
+  where mount.duration() == rotator.duration()
+
+pub fn Observation.exposure(self) -> Elapsed { @mount.duration() }
+
+pub fn Telescope.allows(self, pose: Pose) -> Bool {
+  @mount.allows(pose.mount) and @rotator.allows(pose.rotator)
+}
+
+// Whether both axes are within their limits, at the requested directions plus whole turns.
+pub spec fn Telescope.can_start_at(self, observation: Observation, start: Pose) -> Bool {
+  @mount.can_start_at(observation.mount, start.mount)
+    and @rotator.can_start_at(observation.rotator, start.rotator)
+}
+
+pub spec fn Telescope.can_finish(self, observation: Observation, start: Pose) -> Bool {
+  @mount.can_finish(observation.mount, start.mount)
+    and @rotator.can_finish(observation.rotator, start.rotator)
+}
+
+pub spec fn Telescope.is_safe_until(
+  self,
+  observation: Observation,
+  start: Pose,
+  end: Elapsed,
+) -> Bool {
+  @mount.is_safe_until(observation.mount, start.mount, end)
+    and @rotator.is_safe_until(observation.rotator, start.rotator, end)
+}
+
+// Returns how long it is until either axis has to stop, or the whole exposure if neither does.
+pub fn Telescope.tracking_time(self, observation: Observation, start: Pose) -> Elapsed {
+  require @allows(start)
+  claim result <= observation.exposure()
+  claim (result == observation.exposure()) == @can_finish(observation, start)
+  claim @is_safe_until(observation, start, result)
+  claim every end: Elapsed {
+    if result < end <= observation.exposure() { not @is_safe_until(observation, start, end) }
+  }
+
+  min(
+    @mount.tracking_time(observation.mount, start.mount),
+    @rotator.tracking_time(observation.rotator, start.rotator),
+  )
+}
+
+// Returns where to start an observation, or none if the target is out of either axis's reach.
+pub fn Telescope.choose(self, observation: Observation, current: Pose) -> Pose? {
+  claim if result is some(chosen) { @can_start_at(observation, chosen) }
+
+  // If any start can finish the exposure, the chosen one does.
+  claim every other: Pose {
+    if @can_start_at(observation, other) and @can_finish(observation, other) {
+      result is some(chosen) and @can_finish(observation, chosen)
+    }
+  }
+
+  // No other start lasts longer.
+  claim every other: Pose {
+    if @can_start_at(observation, other) {
+      result is some(chosen)
+        and @tracking_time(observation, other) <= @tracking_time(observation, chosen)
+    }
+  }
+
+  // No start that lasts as long is nearer, on either axis.
+  claim every other: Pose {
+    if result is some(chosen)
+        and @can_start_at(observation, other)
+        and @tracking_time(observation, other) == @tracking_time(observation, chosen) {
+      (chosen.mount - current.mount).abs() <= (other.mount - current.mount).abs()
+        and (chosen.rotator - current.rotator).abs() <= (other.rotator - current.rotator).abs()
+    }
+  }
+
+  // Tracking ends when either axis stops, so the other needn't go the long way to last longer.
+  needed = min(
+    try @mount.longest_tracking_time(observation.mount),
+    try @rotator.longest_tracking_time(observation.rotator),
+  )
+  mount = @mount.nearest_start(observation.mount, current.mount, needed)
+    else panic("the mount's longest start lasts long enough")
+  rotator = @rotator.nearest_start(observation.rotator, current.rotator, needed)
+    else panic("the rotator's longest start lasts long enough")
+  Pose { mount, rotator }
+}
