@@ -127,3 +127,27 @@ pub fn Axis.nearest_start(self, track: Track, current: Angle, needed: Elapsed) -
     .filter(start => @tracking_time(track, start) >= needed)
     .min_by(start => (start - current).abs())
 }
+
+// Returns where the axis is after following the track for a time. Between two samples, that's
+// rounded toward the earlier one.
+pub fn Axis.position_after(self, track: Track, start: Angle, time: Elapsed) -> Angle {
+  require @allows(start) and time <= @tracking_time(track, start)
+  claim @allows(result)
+
+  for i in 1..track.points.size {
+    from = track.points[i - 1]
+    to = track.points[i]
+    if time < to.time {
+      turned =
+        (to.offset - from.offset).units * (time - from.time).units / (to.time - from.time).units
+      return start + from.offset + Degrees.units(turned)
+    }
+  }
+
+  start + track.last().offset
+}
+
+// Returns the time to turn from one position to another, rounded up to a millisecond.
+pub fn Axis.turning_time(self, from: Angle, to: Angle) -> Seconds {
+  Seconds.units(((to - from).abs().units * 1000).ceil_div(@speed.units))
+}

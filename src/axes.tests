@@ -51,3 +51,17 @@ test "the nearest start is taken only if it lasts long enough" {
 test "the lower of two equally near starts is taken" {
   expect mount.nearest_start(Track.new(180), 0, 0) == -180
 }
+
+test "the position is found at a sample, or between two" {
+  track = track_through([350, 10, 0])
+  expect mount.position_after(track, -10, 0) == -10
+  expect mount.position_after(track, -10, 100) == 10
+  expect mount.position_after(track, -10, 125) == 7.5
+  expect mount.position_after(track, -10, 200) == 0
+}
+
+test "turning takes the distance over the speed, rounded up" {
+  expect mount.turning_time(250, -110) == 180
+  expect mount.turning_time(0, 0.000001) == 0.001
+  expect mount.turning_time(5, 5) == 0
+}
