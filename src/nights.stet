@@ -1,0 +1,89 @@
+// Runs a night's list under both rules. Each rule carries on from where it left the telescope.
+import ./angles { Angle }
+import ./attempts { Attempt, attempt }
+import ./axes { Axis }
+import ./old_rule { OldRule }
+import ./telescopes { Observation, Pose, Telescope }
+import ./tracks { Elapsed, Track }
+
+pub type Comparison {
+  pub readonly target: Text,
+  pub readonly exposure: Elapsed,
+  pub readonly by_old: Attempt?,  // none if the target is out of reach
+  pub readonly by_new: Attempt?,
+}
+  // The new rule never skips a target that the old one reaches, or tracks it for less time.
+  claim if @by_old is some(older) { @by_new is some(newer) and newer.tracked >= older.tracked }
+
+// Whether the old choice runs into a limit, and the new one finishes.
+pub fn Comparison.is_interruption_avoided(self) -> Bool {
+  @by_old is some(older)
+    and older.stop is not none
+    and @by_new is some(newer)
+    and newer.stop is none
+}
+
+// The C function's answer was past a limit or faced another way, or it had none and should have.
+pub data WrongAnswer { target: Text }
+
+pub fn compare(telescope: Telescope, parked: Pose, night: [Observation]) -> List<Comparison> {
+  require telescope.allows(parked)
+  claim if succeeds { result.size == night.size }
+  claim if succeeds {
+    every i in 0..night.size {
+      if result[i].by_new is some(newer) { telescope.can_start_at(night[i], newer.start) }
+    }
+  }
+
+  var comparisons = List<Comparison>(), old_pose = parked, new_pose = parked
+  for observation in night {
+    comparison = compare_one(telescope, observation, old_pose, new_pose)
+    if comparison.by_old is some(older) { old_pose = older.end }
+    if comparison.by_new is some(newer) { new_pose = newer.end }
+    comparisons.push(comparison)
+  }
+
+  comparisons
+}
+
+fn compare_one(
+  telescope: Telescope,
+  observation: Observation,
+  old_pose: Pose,
+  new_pose: Pose,
+) -> Comparison {
+  proved require telescope.allows(old_pose)
+  claim if succeeds and result.by_old is some(older) {
+    telescope.can_start_at(observation, older.start) and telescope.allows(older.end)
+  }
+
+  claim if succeeds {
+    result.by_new?.start == telescope.choose(observation, new_pose)
+  }
+
+  old_choice = choose_by_old_rule(telescope, observation, old_pose)
+  new_choice = telescope.choose(observation, new_pose)
+  Comparison {
+    target: observation.target,
+    exposure: observation.exposure(),
+    by_old: old_choice.map(start => attempt(telescope, observation, old_pose, start)),
+    by_new: new_choice.map(start => attempt(telescope, observation, new_pose, start)),
+  }
+}
+
+fn choose_by_old_rule(telescope: Telescope, observation: Observation, current: Pose) -> Pose? {
+  Observation { target, mount, rotator } = observation
+  Pose {
+    mount: try old_start(telescope.mount, mount, current.mount, target),
+    rotator: try old_start(telescope.rotator, rotator, current.rotator, target),
+  }
+}
+
+// Nothing is proved about the C, so its answer is checked here.
+fn old_start(axis: Axis, track: Track, current: Angle, target: Str) -> Angle? {
+  answer = OldRule.shortest_turn(current, track.first_direction, axis.low, axis.high)
+  starts = axis.starts(track)
+  is_possible = if answer is some(start) { starts.has(start) } else { starts.is_empty() }
+  if not is_possible { fail WrongAnswer { target } }
+  answer
+}
