@@ -6,8 +6,7 @@ import ./tracks { Elapsed, Point, Seconds, Track, is_smooth }
 pub type Speed = Degrees where 0.001 <= it <= 360
 
 // The axis may stand at a limit, but not go past it.
-pub data Axis { low: Angle, high: Angle, speed: Speed }
-  where low < high, "needs `low` to be below `high`"
+pub data Axis { low: Angle, high: Angle, speed: Speed } where low < high
 
 pub fn Axis.allows(self, position: Degrees) -> Bool { @low <= position <= @high }
 

@@ -13,6 +13,20 @@ pub data Observation { target: Text, mount: Track, rotator: Track }
 
 pub fn Observation.exposure(self) -> Elapsed { @mount.duration() }
 
+// Returns the observation with one more sample on both tracks.
+pub fn Observation.extended(
+  take self,
+  time: Elapsed,
+  azimuth: Angle,
+  rotation: Angle,
+) -> Observation {
+  Observation { target, mount, rotator } = take self
+  var longer_mount = mount, longer_rotator = rotator
+  longer_mount.add(time, azimuth)
+  longer_rotator.add(time, rotation)
+  Observation { target, mount: longer_mount, rotator: longer_rotator }
+}
+
 pub fn Telescope.allows(self, pose: Pose) -> Bool {
   @mount.allows(pose.mount) and @rotator.allows(pose.rotator)
 }

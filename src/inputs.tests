@@ -1,0 +1,69 @@
+import ./helpers { observation_of, telescope }
+
+fn description(mount: Str) -> Text {
+  `{"mount": {` + mount + `}, "rotator": {"low": -200, "high": 200, "speed": 4, "parked": 0}}`
+}
+
+test "a telescope is read" {
+  expect read_telescope(description(`"low": -270, "high": 270, "speed": 2.0, "parked": 12.5`))
+    == (telescope, Pose { mount: 12.5, rotator: 0 })
+}
+
+fn mount_error(mount: Str) -> Text {
+  _ = read_telescope(description(mount)) catch e { return "{e}" }
+  "no error"
+}
+
+test "an impossible telescope is refused" {
+  expect mount_error(`"low": 10, "high": 10, "speed": 2, "parked": 10`)
+    == `"mount": needs low to be below high`
+  expect mount_error(`"low": 0, "high": 10, "speed": 2, "parked": 11`)
+    == `"mount": needs parked to be from low to high`
+  expect mount_error(`"low": 0, "high": 10, "speed": 0, "parked": 0`)
+    == `"mount.speed": must be 0.001 to 360`
+  expect mount_error(`"low": 0, "high": 3601, "speed": 2, "parked": 0`)
+    == `"mount.high": must be -3600 to 3600`
+}
+
+const header = "target,seconds,azimuth,rotator\n"
+
+test "a row at 0 seconds begins an observation, even of the same target" {
+  expect read_night(header + "Vega,0,350,5\nVega,100,10,6\nVega,0,11,7\n")
+    == [observation_of([350, 10], [5, 6]), observation_of([11], [7])]
+}
+
+test "columns are found by name, and spaces around cells are dropped" {
+  expect read_night("rotator, altitude, azimuth, seconds, target\r\n5, 60, 1.5, 0, Vega\r\n")
+    == [observation_of([1.5], [5])]
+}
+
+fn night_error(rows: Str) -> Text {
+  _ = read_night(header + rows) catch e { return "{e}" }
+  "no error"
+}
+
+test "a row that doesn't belong to a track is refused, with its line" {
+  expect read_night(header + " ,0,0,0") fails BadRow { line: 2, problem: :no_target }
+  expect read_night(header + "A,5,0,0") fails BadRow { line: 2, problem: :no_start }
+  expect read_night(header + "A,0,0,0\nB,5,0,0") fails BadRow { line: 3, problem: :no_start }
+  expect read_night(header + "A,0,0,0\nA,5,0,0\nA,5,0,0") fails BadRow {
+    line: 4,
+    problem: :not_later,
+  }
+
+  expect read_night(header + "A,0,0,0\n" + each("A,5,180,0", "A,5,0,-180")) fails BadRow {
+    line: 3,
+    problem: :half_turn,
+  }
+}
+
+test "a number is never rounded or clamped" {
+  expect night_error("A,0,1.1234567,0")
+    == "azimuth: must be a number with at most 6 decimal places, on line 2"
+  expect night_error("A,0,0,nan")
+    == "rotator: must be a number with at most 6 decimal places, on line 2"
+  expect night_error("A,0,4000,0") == "azimuth: must be -3600 to 3600, on line 2"
+  expect night_error("A,-1,0,0") == "seconds: must be 0 to 1000000, on line 2"
+}
+
+test "an empty list is refused" { expect read_night(each("", header)) fails EmptyNight {} }
