@@ -3,7 +3,11 @@ import ./telescopes { Observation, Pose, Telescope }
 import ./tracks { Elapsed, Seconds }
 
 // Whose limit ends an exposure early.
-pub type Stop = mount | rotator | both
+pub table Stop | limit: Str {
+  mount        | "the mount's limit"
+  rotator      | "the rotator's limit"
+  both         | "both limits"
+}
 
 pub data Attempt {
   start: Pose,
