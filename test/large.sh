@@ -1,0 +1,27 @@
+#!/bin/sh
+# Runs the built program, $PROGRAM, on lists far larger than a real night's.
+set -eu
+telescope=$(dirname "$0")/../demo/telescope.json
+
+expect_text() {
+  grep -qF -- "$1" report || { echo "expected '$1', but got: $(tail report)"; exit 1; }
+}
+
+# The longest exposure, sampled every second. The mount turns 0.001° a second, so from 200° it
+# lasts 70,000 s, and from -160° it lasts 430,000 s.
+awk 'BEGIN {
+  print "target,seconds,azimuth,rotator"
+  for (t = 0; t <= 1000000; t++) printf "Long,%d,%.3f,0\n", t, (200000 + t) % 360000 / 1000
+}' | "$PROGRAM" "$telescope" > report
+expect_text "stops after 70000 s, at the mount's limit"
+expect_text "stops after 430000 s, at the mount's limit"
+
+# In each pair, the first target can only be reached at 80°. From there, the old rule goes to 250°
+# and stops at 270°, and the new one goes to -110° and ends at -80°. That's 10 s more to get there,
+# and 15 s less to get back, which is done one time fewer.
+awk 'BEGIN {
+  print "target,seconds,azimuth,rotator"
+  for (i = 0; i < 50000; i++) print "East,0,80,0\nEast,60,80,0\nWest,0,250,0\nWest,60,280,0"
+}' | "$PROGRAM" "$telescope" > report
+expect_text "Interruptions avoided: 50000"
+expect_text "Extra turning time: -249985 s"
