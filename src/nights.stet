@@ -26,13 +26,29 @@ pub fn Comparison.is_interruption_avoided(self) -> Bool {
 // The C function's answer was past a limit or faced another way, or it had none and should have.
 pub data WrongAnswer { target: Text }
 
+// What the operator relies on: the start faces the target, it's safe for the time that's given, and
+// no other start is safe for longer, or finishes when this one doesn't.
+spec fn is_best(telescope: Telescope, observation: Observation, outcome: Attempt?) -> Bool {
+  best = outcome else return every other: Pose { not telescope.can_start_at(observation, other) }
+  telescope.can_start_at(observation, best.start)
+    and telescope.is_safe_until(observation, best.start, best.tracked)
+    and (best.stop is none) == (best.tracked == observation.exposure())
+    and every other: Pose {
+      if telescope.can_start_at(observation, other) {
+        (if telescope.can_finish(observation, other) { best.stop is none }) and every end: Elapsed {
+          if best.tracked < end <= observation.exposure() {
+            not telescope.is_safe_until(observation, other, end)
+          }
+        }
+      }
+    }
+}
+
 pub fn compare(telescope: Telescope, parked: Pose, night: [Observation]) -> List<Comparison> {
   require telescope.allows(parked)
   claim if succeeds { result.size == night.size }
   claim if succeeds {
-    every i in 0..night.size {
-      if result[i].by_new is some(newer) { telescope.can_start_at(night[i], newer.start) }
-    }
+    every i in 0..night.size { is_best(telescope, night[i], result[i].by_new) }
   }
 
   var comparisons = List<Comparison>(), old_pose = parked, new_pose = parked

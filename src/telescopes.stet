@@ -70,6 +70,7 @@ pub fn Telescope.tracking_time(self, observation: Observation, start: Pose) -> E
 
 // Returns where to start an observation, or none if the target is out of either axis's reach.
 pub fn Telescope.choose(self, observation: Observation, current: Pose) -> Pose? {
+  claim never panics
   claim if result is some(chosen) { @can_start_at(observation, chosen) }
 
   // If any start can finish the exposure, the chosen one does.
