@@ -22,6 +22,8 @@ pub fn Axis.starts(self, track: Track) -> List<Angle> {
   var next = @low + turn_up(@low, track.first_direction)
   while next <= @high {
     invariant next >= @low and is_same_direction(next, track.first_direction)
+
+    // Every start below `next` has been listed, and nothing else.
     invariant every position: Angle {
       starts.has(position) == (@can_start_at(track, position) and position < next)
     }
