@@ -35,13 +35,17 @@ pub fn Axis.starts(self, track: Track) -> List<Angle> {
   starts
 }
 
-// Whether the axis is within its limits at a time between two points. The position is multiplied
-// by the time between them, so that nothing is rounded.
+// Where an axis is at a time between two points. The position is multiplied by the time between
+// them, so that nothing is rounded.
+spec fn scaled_position(start: Angle, from: Point, to: Point, time: Elapsed) -> Int {
+  (start.units + from.offset.units) * (to.time.units - from.time.units)
+    + (to.offset.units - from.offset.units) * (time.units - from.time.units)
+}
+
+// Whether the axis is within its limits at a time between two points.
 spec fn Axis.is_within_at(self, start: Angle, from: Point, to: Point, time: Elapsed) -> Bool {
   span = to.time.units - from.time.units
-  position = (start.units + from.offset.units) * span
-    + (to.offset.units - from.offset.units) * (time.units - from.time.units)
-  @low.units * span <= position <= @high.units * span
+  @low.units * span <= scaled_position(start, from, to, time) <= @high.units * span
 }
 
 // Whether the axis is within its limits at every millisecond up to `end`.
@@ -129,11 +133,31 @@ pub fn Axis.nearest_start(self, track: Track, current: Angle, needed: Elapsed) -
     .min_by(start => (start - current).abs())
 }
 
+// Whether `position` is less than a millionth of a degree from where the axis should be at a time
+// between two points, and isn't ahead of it.
+spec fn is_at(start: Angle, from: Point, to: Point, time: Elapsed, position: Angle) -> Bool {
+  span = to.time.units - from.time.units
+  ahead = position.units * span - scaled_position(start, from, to, time)
+  if to.offset > from.offset { -span < ahead <= 0 } else { 0 <= ahead < span }
+}
+
+// Whether `position` is where the track leads from `start`, at a time during the exposure.
+pub spec fn is_on_track(track: Track, start: Angle, time: Elapsed, position: Angle) -> Bool {
+  time <= track.duration()
+    and (if time == track.duration() { position == start + track.last().offset })
+    and every i in 1..track.points.size {
+      if track.points[i - 1].time <= time < track.points[i].time {
+        is_at(start, track.points[i - 1], track.points[i], time, position)
+      }
+    }
+}
+
 // Returns where the axis is after following the track for a time. Between two samples, that's
 // rounded toward the earlier one.
 pub fn Axis.position_after(self, track: Track, start: Angle, time: Elapsed) -> Angle {
   require @allows(start) and time <= @tracking_time(track, start)
   claim @allows(result)
+  claim is_on_track(track, start, time, result)
 
   for i in 1..track.points.size {
     from = track.points[i - 1]

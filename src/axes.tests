@@ -60,6 +60,12 @@ test "the position is found at a sample, or between two" {
   expect mount.position_after(track, -10, 200) == 0
 }
 
+test "a position between two samples is rounded toward the earlier one" {
+  expect mount.position_after(track_through([10, 10.000003]), 10, 99.999) == 10.000002
+  expect mount.position_after(track_through([10, 9.999997]), 10, 99.999) == 9.999998
+  expect mount.position_after(track_through([-10, -9.999997]), -10, 99.999) == -9.999998
+}
+
 test "turning takes the distance over the speed, rounded up" {
   expect mount.turning_time(250, -110) == 180
   expect mount.turning_time(0, 0.000001) == 0.001
