@@ -172,7 +172,16 @@ pub fn Axis.position_after(self, track: Track, start: Angle, time: Elapsed) -> A
   start + track.last().offset
 }
 
+// Whether the axis can get from one position to another in a number of milliseconds.
+pub spec fn Axis.can_turn_in(self, from: Angle, to: Angle, milliseconds: Int) -> Bool {
+  (to.units - from.units).abs() * 1000 <= @speed.units * milliseconds
+}
+
 // Returns the time to turn from one position to another, rounded up to a millisecond.
 pub fn Axis.turning_time(self, from: Angle, to: Angle) -> Seconds {
+  claim every milliseconds: Int {
+    @can_turn_in(from, to, milliseconds) == (milliseconds >= result.units)
+  }
+
   Seconds.units(((to - from).abs().units * 1000).ceil_div(@speed.units))
 }

@@ -52,6 +52,11 @@ pub spec fn Telescope.is_safe_until(
     and @rotator.is_safe_until(observation.rotator, start.rotator, end)
 }
 
+pub spec fn Telescope.can_turn_in(self, from: Pose, to: Pose, milliseconds: Int) -> Bool {
+  @mount.can_turn_in(from.mount, to.mount, milliseconds)
+    and @rotator.can_turn_in(from.rotator, to.rotator, milliseconds)
+}
+
 // Returns how long it is until either axis has to stop, or the whole exposure if neither does.
 pub fn Telescope.tracking_time(self, observation: Observation, start: Pose) -> Elapsed {
   require @allows(start)
