@@ -44,15 +44,79 @@ spec fn is_best(telescope: Telescope, observation: Observation, outcome: Attempt
     }
 }
 
+// Whether no start that's safe for as long is nearer to `from`, on either axis.
+spec fn is_nearest(
+  telescope: Telescope,
+  observation: Observation,
+  from: Pose,
+  best: Attempt,
+) -> Bool {
+  every other: Pose {
+    if telescope.can_start_at(observation, other)
+        and telescope.is_safe_until(observation, other, best.tracked) {
+      (best.start.mount - from.mount).abs() <= (other.mount - from.mount).abs()
+        and (best.start.rotator - from.rotator).abs() <= (other.rotator - from.rotator).abs()
+    }
+  }
+}
+
+// Both rules are held to this. A target is skipped only if it's out of reach. Otherwise the start
+// faces it, and what's said to come of that start is accurate.
+spec fn is_fair(
+  telescope: Telescope,
+  observation: Observation,
+  from: Pose,
+  outcome: Attempt?,
+) -> Bool {
+  made = outcome else return every other: Pose { not telescope.can_start_at(observation, other) }
+  telescope.can_start_at(observation, made.start) and made.is_accurate(telescope, observation, from)
+}
+
+// Where each rule has left its telescope.
+spec data Poses { by_old: Pose, by_new: Pose }
+
+// Each rule is where its own latest attempt ended, or still parked if it has made none.
+spec fn poses_after(parked: Pose, done: [Comparison]) -> Poses {
+  latest = done.last() else return Poses { by_old: parked, by_new: parked }
+  earlier = poses_after(parked, done[..done.size - 1])
+  Poses {
+    by_old: latest.by_old?.end else earlier.by_old,
+    by_new: latest.by_new?.end else earlier.by_new,
+  }
+}
+
+// All that has to be true of one observation's results, given where the two telescopes were.
+spec fn Comparison.is_right(
+  self,
+  telescope: Telescope,
+  observation: Observation,
+  from: Poses,
+) -> Bool {
+  @target == observation.target
+    and @exposure == observation.exposure()
+    and is_fair(telescope, observation, from.by_old, @by_old)
+    and is_fair(telescope, observation, from.by_new, @by_new)
+    and is_best(telescope, observation, @by_new)
+    and if @by_new is some(best) { is_nearest(telescope, observation, from.by_new, best) }
+}
+
 pub fn compare(telescope: Telescope, parked: Pose, night: [Observation]) -> List<Comparison> {
   require telescope.allows(parked)
   claim if succeeds { result.size == night.size }
   claim if succeeds {
-    every i in 0..night.size { is_best(telescope, night[i], result[i].by_new) }
+    every i in 0..night.size {
+      result[i].is_right(telescope, night[i], poses_after(parked, result[..i]))
+    }
   }
 
   var comparisons = List<Comparison>(), old_pose = parked, new_pose = parked
-  for observation in night {
+  for done, observation in night {
+    invariant comparisons.size == done and telescope.allows(old_pose)
+    invariant poses_after(parked, comparisons) == Poses { by_old: old_pose, by_new: new_pose }
+    invariant every i in 0..done {
+      comparisons[i].is_right(telescope, night[i], poses_after(parked, comparisons[..i]))
+    }
+
     comparison = compare_one(telescope, observation, old_pose, new_pose)
     if comparison.by_old is some(older) { old_pose = older.end }
     if comparison.by_new is some(newer) { new_pose = newer.end }
@@ -69,8 +133,8 @@ fn compare_one(
   new_pose: Pose,
 ) -> Comparison {
   proved require telescope.allows(old_pose)
-  claim if succeeds and result.by_old is some(older) {
-    telescope.can_start_at(observation, older.start) and telescope.allows(older.end)
+  claim if succeeds {
+    result.is_right(telescope, observation, Poses { by_old: old_pose, by_new: new_pose })
   }
 
   claim if succeeds {
