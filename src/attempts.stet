@@ -67,6 +67,7 @@ pub spec fn Attempt.is_accurate(
 
 pub fn attempt(telescope: Telescope, observation: Observation, from: Pose, start: Pose) -> Attempt {
   require telescope.allows(start)
+  claim never panics
   claim result.start == start and telescope.allows(result.end)
   claim result.tracked == telescope.tracking_time(observation, start)
   claim (result.stop is none) == telescope.can_finish(observation, start)

@@ -70,6 +70,10 @@ pub fn Axis.tracking_time(self, track: Track, start: Angle) -> Elapsed {
   claim result <= track.duration()
   claim (result == track.duration()) == @can_finish(track, start)
   claim @is_safe_until(track, start, result)
+  claim every point in track.points {
+    if point.time <= result { @low <= start + point.offset <= @high }
+  }
+
   claim every end: Elapsed {
     if result < end <= track.duration() { not @is_safe_until(track, start, end) }
   }
@@ -156,15 +160,22 @@ pub spec fn is_on_track(track: Track, start: Angle, time: Elapsed, position: Ang
 // rounded toward the earlier one.
 pub fn Axis.position_after(self, track: Track, start: Angle, time: Elapsed) -> Angle {
   require @allows(start) and time <= @tracking_time(track, start)
+  claim never panics
   claim @allows(result)
   claim is_on_track(track, start, time, result)
 
   for i in 1..track.points.size {
+    invariant track.points[i - 1].time <= time
+
     from = track.points[i - 1]
     to = track.points[i]
     if time < to.time {
+      prove is_smooth(from, to) and @low <= start + from.offset <= @high
       turned =
         (to.offset - from.offset).units * (time - from.time).units / (to.time - from.time).units
+      prove @is_within_at(start, from, to, time)
+      prove -180_000_000 < turned < 180_000_000
+      prove @low <= start + from.offset + Degrees.units(turned) <= @high
       return start + from.offset + Degrees.units(turned)
     }
   }

@@ -1,5 +1,5 @@
 // Runs a night's list under both rules. Each rule carries on from where it left the telescope.
-import ./angles { Angle }
+import ./angles { Angle, is_same_direction }
 import ./attempts { Attempt, attempt }
 import ./axes { Axis }
 import ./old_rule { OldRule }
@@ -100,6 +100,41 @@ spec fn Comparison.is_right(
     and if @by_new is some(best) { is_nearest(telescope, observation, from.by_new, best) }
 }
 
+// Whether the C function gave `start` when it was asked about this axis, standing at `current`.
+spec fn was_answered(axis: Axis, track: Track, current: Angle, start: Angle) -> Bool {
+  any OldRule.shortest_turn(from, direction, low, high) returned answer {
+    (from, direction, low, high) == (current, track.first_direction, axis.low, axis.high)
+      and answer == start
+  }
+}
+
+spec fn is_from_old_rule(
+  telescope: Telescope,
+  observation: Observation,
+  from: Pose,
+  outcome: Attempt?,
+) -> Bool {
+  if outcome is some(made) {
+    was_answered(telescope.mount, observation.mount, from.mount, made.start.mount)
+      and was_answered(telescope.rotator, observation.rotator, from.rotator, made.start.rotator)
+  }
+}
+
+// Whether the C function's answer faces the direction from within the limits, or is rightly none.
+spec fn is_possible_answer(direction: Angle, low: Angle, high: Angle, answer: Angle?) -> Bool {
+  start = answer else return every other: Angle {
+    not (low <= other <= high and is_same_direction(other, direction))
+  }
+
+  low <= start <= high and is_same_direction(start, direction)
+}
+
+spec fn are_answers_possible() -> Bool {
+  every OldRule.shortest_turn(_, direction, low, high) returned answer {
+    is_possible_answer(direction, low, high, answer)
+  }
+}
+
 pub fn compare(telescope: Telescope, parked: Pose, night: [Observation]) -> List<Comparison> {
   require telescope.allows(parked)
   claim if succeeds { result.size == night.size }
@@ -109,12 +144,37 @@ pub fn compare(telescope: Telescope, parked: Pose, night: [Observation]) -> List
     }
   }
 
+  // The old choices are the C function's, asked from where the old rule left the telescope.
+  claim if succeeds {
+    every i in 0..night.size {
+      is_from_old_rule(
+        telescope,
+        night[i],
+        poses_after(parked, result[..i]).by_old,
+        result[i].by_old,
+      )
+    }
+  }
+
+  // Nothing but an impossible answer from the C function stops the comparison.
+  claim succeeds == are_answers_possible()
+
   var comparisons = List<Comparison>(), old_pose = parked, new_pose = parked
   for done, observation in night {
     invariant comparisons.size == done and telescope.allows(old_pose)
     invariant poses_after(parked, comparisons) == Poses { by_old: old_pose, by_new: new_pose }
     invariant every i in 0..done {
       comparisons[i].is_right(telescope, night[i], poses_after(parked, comparisons[..i]))
+    }
+
+    invariant are_answers_possible()
+    invariant every i in 0..done {
+      is_from_old_rule(
+        telescope,
+        night[i],
+        poses_after(parked, comparisons[..i]).by_old,
+        comparisons[i].by_old,
+      )
     }
 
     comparison = compare_one(telescope, observation, old_pose, new_pose)
@@ -140,6 +200,12 @@ fn compare_one(
   claim if succeeds {
     result.by_new?.start == telescope.choose(observation, new_pose)
   }
+
+  claim if succeeds {
+    is_from_old_rule(telescope, observation, old_pose, result.by_old)
+  }
+
+  claim succeeds == are_answers_possible()
 
   old_choice = choose_by_old_rule(telescope, observation, old_pose)
   new_choice = telescope.choose(observation, new_pose)
