@@ -1,7 +1,7 @@
 // Reads the telescope's description, which is JSON, and the night's list, which is CSV.
 import csv
 import json { Json }
-import ./angles { Angle }
+import ./angles { Angle, is_same_direction }
 import ./axes { Axis, Speed }
 import ./telescopes { Observation, Pose, Telescope }
 import ./tracks { Elapsed, Track }
@@ -47,19 +47,82 @@ EmptyNight is Shown {
   fn text(self) -> Text { "there are no observations" }
 }
 
+// Whether an observation's two tracks have a point for each row and no others, at the row's time,
+// with the mount facing its azimuth and the rotator facing its angle.
+spec fn is_made_of(observation: Observation, rows: [Row]) -> Bool {
+  Observation { target, mount, rotator } = observation
+  mount.points.size == rows.size and rotator.points.size == rows.size and every i, row in rows {
+    target == row.target
+      and mount.has_sample(i, row.seconds, row.azimuth)
+      and rotator.has_sample(i, row.seconds, row.rotator)
+  }
+}
+
+// Whether the rows are those of each observation in turn, with none left over.
+spec fn is_listed_by(night: [Observation], rows: [Row]) -> Bool {
+  latest = night.last() else return rows.is_empty()
+  first_row = rows.size - latest.mount.points.size
+  first_row >= 0
+    and is_made_of(latest, rows[first_row..])
+    and is_listed_by(night[..night.size - 1], rows[..first_row])
+}
+
+// A row names its target. Unless it begins an observation, it continues the row before: it has the
+// same target and a later time, and neither direction could mean either way round.
+spec fn Row.can_follow(self, earlier: [Row]) -> Bool {
+  if @target.is_empty() { return false }
+  if @seconds == 0 { return true }
+  previous = earlier.last() else return false
+  @target == previous.target
+    and @seconds > previous.seconds
+    and not is_same_direction(@azimuth, previous.azimuth + 180)
+    and not is_same_direction(@rotator, previous.rotator + 180)
+}
+
+spec fn are_acceptable(rows: [Row]) -> Bool {
+  every i, row in rows { row.can_follow(rows[..i]) }
+}
+
+spec fn below_header(text: [u8]) -> [u8] {
+  csv.after_records(csv.without_bom(text, true), ',', false, 1)
+}
+
+spec fn row_count(text: [u8]) -> Int { csv.table_of(text, ',').size }
+
+// The rows that the CSV reader has decoded so far, in order.
+spec fn decoded_rows() -> [Row] { csv.Reader.decode<Row>.calls.filter_map(call => call.result) }
+
 // A row at 0 seconds begins an observation, and the rows after it are the rest of its track.
 pub fn read_night(text: Str) -> List<Observation> {
+  claim if succeeds { is_listed_by(result, decoded_rows()) }
+  claim (fails BadRow) == not are_acceptable(decoded_rows())
+  claim if succeeds { decoded_rows().size == row_count(below_header(text)) }
+
   var night = List<Observation>(), reader = csv.named_reader(text, ',')
+  spec var rows: List<Row> = []
   while reader.next() {
+    invariant rows == decoded_rows() and is_listed_by(night, rows)
+    invariant are_acceptable(rows)
+    invariant reader.separator_byte() == ',' and not reader.is_exact()
+    invariant rows.size + row_count(reader.remaining()) == row_count(below_header(text))
+
     row = reader.decode<Row>(csv.RecordOptions { trim_cells: true })
-    add_row(edit night, row) catch problem { fail BadRow { line: reader.line, problem } }
+    add_row(edit night, row, proof_only(rows)) catch problem {
+      fail BadRow { line: reader.line, problem }
+    }
+
+    spec rows = rows + [row]
   }
 
   if night.is_empty() { fail EmptyNight {} }
   night
 }
 
-fn add_row(edit night: List<Observation>, row: Row) {
+fn add_row(edit night: List<Observation>, row: Row, earlier: ProofOnly<List<Row>>) {
+  proved require is_listed_by(night, earlier)
+  claim succeeds == row.can_follow(earlier)
+  claim if succeeds { is_listed_by(night, earlier + [row]) }
+
   if row.target.is_empty() { fail Problem.no_target }
   if row.seconds == 0 {
     return night.push(Observation {

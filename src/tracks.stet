@@ -42,6 +42,13 @@ pub fn Track.last(self) -> Point { @points[@points.size - 1] }
 
 pub fn Track.duration(self) -> Elapsed { @last().time }
 
+// Whether the point at `index` is at this time, and faces this direction.
+pub spec fn Track.has_sample(self, index: Int, time: Elapsed, direction: Angle) -> Bool {
+  0 <= index < @points.size
+    and @points[index].time == time
+    and is_same_direction(@first_direction + @points[index].offset, direction)
+}
+
 // Adds the next sample, which the axis reaches by the shorter way from the one before.
 pub fn Track.add(edit self, time: Elapsed, direction: Angle) {
   claim fails
