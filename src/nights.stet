@@ -15,6 +15,17 @@ pub type Comparison {
   // The new rule never skips a target that the old one reaches, or tracks it for less time.
   claim if @by_old is some(older) { @by_new is some(newer) and newer.tracked >= older.tracked }
 
+  // Nor does the old rule skip one that the new one reaches.
+  claim if @by_old is none { @by_new is none }
+  claim fits_exposure(@by_old, @exposure) and fits_exposure(@by_new, @exposure)
+
+// An attempt lasts for no more than its exposure, and has a stop just when it lasts for less.
+spec fn fits_exposure(outcome: Attempt?, exposure: Elapsed) -> Bool {
+  if outcome is some(made) {
+    made.tracked <= exposure and (made.stop is none) == (made.tracked == exposure)
+  }
+}
+
 // Whether the old choice runs into a limit, and the new one finishes.
 pub fn Comparison.is_interruption_avoided(self) -> Bool {
   @by_old is some(older)

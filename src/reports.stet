@@ -2,6 +2,7 @@
 import unicode
 import ./attempts { Attempt }
 import ./nights { Comparison }
+import ./totals { Summary, summarize }
 import ./tracks { Seconds }
 
 pub fn report(night: [Comparison]) -> Text { "{observations_table(night)}\n{summary(night)}" }
@@ -31,34 +32,8 @@ fn cells(rule: Str, attempt: Attempt?, remark: Str) -> List<Text> {
   [rule, "{number(start.mount)}°", "{number(start.rotator)}°", seconds(turning), outcome]
 }
 
-// One rule's night. `lost` is the exposure time that was asked for and not tracked.
-data Totals {
-  finished: Int = 0,
-  interrupted: Int = 0,
-  out_of_reach: Int = 0,
-  lost: Seconds = 0,
-  turning: Seconds = 0,
-}
-
-fn Totals.add(edit self, exposure: Seconds, attempt: Attempt?) {
-  Attempt { turning, tracked, stop, .. } = attempt else {
-    @out_of_reach += 1
-    @lost += exposure
-    return
-  }
-
-  if stop is none { @finished += 1 } else { @interrupted += 1 }
-  @lost += exposure - tracked
-  @turning += turning
-}
-
 fn summary(night: [Comparison]) -> Text {
-  var older = Totals {}, newer = Totals {}
-  for comparison in night {
-    older.add(comparison.exposure, comparison.by_old)
-    newer.add(comparison.exposure, comparison.by_new)
-  }
-
+  Summary { by_old: older, by_new: newer, avoided, extra_turning } = summarize(night)
   rows: List<List<Text>> = [
     ["", "Old rule", "New rule"],
     ["Finished", "{older.finished}", "{newer.finished}"],
@@ -67,10 +42,9 @@ fn summary(night: [Comparison]) -> Text {
     ["Exposure lost", seconds(older.lost), seconds(newer.lost)],
     ["Turning", seconds(older.turning), seconds(newer.turning)],
   ]
-  avoided = night.count(comparison => comparison.is_interruption_avoided())
   unicode.format_table(rows, [:left, :right, :right])
     + "\nInterruptions avoided: {avoided}\n"
-    + "Extra turning time: {seconds(newer.turning - older.turning)}\n"
+    + "Extra turning time: {seconds(extra_turning)}\n"
 }
 
 fn seconds(time: Seconds) -> Text { "{number(time)} s" }
