@@ -1,6 +1,7 @@
 // These tests run the real main on a simulated machine.
 
 import server/scenarios { CommandResult, run_command, write_file }
+import ./model
 import ./old_rule { OldRule }
 
 const demo_telescope: Str = embed "../demo/telescope.json"
@@ -20,6 +21,15 @@ test "the list is read from a file or from standard input" with scenarios {
   with_tool(() => {
     expect run_command("telescope night") == CommandResult { stdout: demo_report }
     expect run_command("telescope", input: demo_night) == CommandResult { stdout: demo_report }
+  })
+}
+
+test "the whole report agrees with a model" (night: model.Night) with scenarios {
+  with_tool(() => {
+    write_file("generated", night.telescope_file())
+    CommandResult { exit_code, stdout, stderr } = run_command("generated", input: night.list_file())
+    expect exit_code == 0 and stderr == ""
+    expect stdout.lines().map(line => line.words().list().join(" ")) == night.report_lines()
   })
 }
 

@@ -1,0 +1,223 @@
+// A model of the whole command, from its two files to the words of its report. It shares no code
+// with the program. Angles are in millionths of a degree and times are in milliseconds, and where
+// the program divides, the model searches.
+
+const hour = 30_000_000
+const turn = 360_000_000
+
+// A generated angle is some hours on a clock face and a nudge, so that it's often exactly at a
+// limit or just beside one, and often nowhere near a round number.
+type Hours = Int where -5 <= it <= 5
+type Nudge = Int where -hour < it < hour
+data Arc { hours: Hours, nudge: Nudge }
+
+// This is always less than half a turn.
+fn Arc.size(self) -> Int { @hours * hour + @nudge }
+
+type Speed = Int where 1000 <= it <= 360_000_000
+type Gap = Int where 1 <= it <= 200_000_000
+type Turns = Int where -2 <= it <= 2
+
+// The arcs are how far each limit is from half a turn, and where in between the axis is parked.
+data Axis { below: Arc, above: Arc, parked: Arc, speed: Speed }
+
+// `turns` only changes how the row's directions are written.
+data Step { gap: Gap, mount: Arc, rotator: Arc, turns: Turns }
+type Steps = List<Step> where it.size <= 5
+data Target { mount: Arc, rotator: Arc, steps: Steps }
+type Targets = List<Target> where 1 <= it.size <= 6
+
+pub data Night { mount: Axis, rotator: Axis, targets: Targets }
+
+data Pose { mount: Int, rotator: Int }
+
+// `limit` is none if the exposure finishes.
+data Way { start: Pose, tracked: Int, limit: Text?, end: Pose }
+
+// Returns the last number from `low` to `high` that passes, given that `low` does and that none
+// does after one that doesn't.
+fn last_passing(low: Int, high: Int, passes: fn(Int) -> Bool) -> Int {
+  var passing = low, failing = high + 1
+  while failing - passing > 1 {
+    middle = (passing + failing) >> 1
+    if passes(middle) { passing = middle } else { failing = middle }
+  }
+
+  passing
+}
+
+fn Axis.low(self) -> Int { -turn / 2 - @below.size() }
+
+fn Axis.high(self) -> Int { turn / 2 + @above.size() }
+
+fn Axis.parked_at(self) -> Int { @parked.size().clamp(@low(), @high()) }
+
+// Whether the axis is within its limits, `time` into a step from `position`.
+fn Axis.holds(self, position: Int, step: Arc, gap: Int, time: Int) -> Bool {
+  @low() * gap <= position * gap + step.size() * time <= @high() * gap
+}
+
+fn Axis.starts(self, direction: Int) -> List<Int> {
+  [-2, -1, 0, 1, 2].map(turns => direction + turns * turn).filter(at => @low() <= at <= @high())
+}
+
+fn Axis.turning(self, distance: Int) -> Int {
+  1 + last_passing(-1, 2 * turn, time => time * @speed < distance.abs() * 1000)
+}
+
+// Counts only the whole millionths that have been turned.
+fn Arc.turned(self, gap: Int, time: Int) -> Int {
+  @size().sign() * last_passing(0, turn, part => part * gap <= @size().abs() * time)
+}
+
+// The first directions are spread over the whole circle.
+fn Target.first(self) -> Pose {
+  Pose { mount: turn / 2 + @mount.size(), rotator: turn / 2 + @rotator.size() }
+}
+
+fn Target.exposure(self) -> Int { @steps.sum(step => Int(step.gap)) }
+
+fn Night.follow(self, target: Target, start: Pose) -> Way {
+  var end = start, tracked = 0
+  for Step { gap, mount, rotator, .. } in target.steps {
+    mount_time = last_passing(0, gap, time => @mount.holds(end.mount, mount, gap, time))
+    rotator_time = last_passing(0, gap, time => @rotator.holds(end.rotator, rotator, gap, time))
+    time = min(mount_time, rotator_time)
+    tracked += time
+    end.mount += mount.turned(gap, time)
+    end.rotator += rotator.turned(gap, time)
+    if time < gap {
+      limit: Text = match (mount_time == time, rotator_time == time) {
+        (true, true) => "both limits"
+        (true, false) => "the mount's limit"
+        (false, _) => "the rotator's limit"
+      }
+
+      return Way { start, tracked, limit, end }
+    }
+  }
+
+  Way { start, tracked, limit: none, end }
+}
+
+// Lists every way to start, with the nearest first, and then the lowest.
+fn Night.ways(self, target: Target, from: Pose) -> List<Way> {
+  var ways = List<Way>()
+  for mount in @mount.starts(target.first().mount) {
+    for rotator in @rotator.starts(target.first().rotator) {
+      ways.push(@follow(target, Pose { mount, rotator }))
+    }
+  }
+
+  ways.sorted_by(
+    way => (way.start.mount - from.mount).abs() + (way.start.rotator - from.rotator).abs()
+  )
+}
+
+fn decimal(units: Int, places: Int) -> Text {
+  var digits = units.abs().zero_pad(places + 1)
+  digits.insert(digits.size - places, ".")
+  while digits.ends_with("0") { _ = digits.pop() }
+  "{if units < 0 { "-" } else { "" }}{digits.trim_suffix(".")}"
+}
+
+fn degrees(millionths: Int) -> Text { decimal(millionths, 6) }
+
+fn seconds(milliseconds: Int) -> Text { decimal(milliseconds, 3) }
+
+fn Axis.json(self) -> Text {
+  "\{\"low\": {degrees(@low())}, \"high\": {degrees(@high())}, "
+    + "\"speed\": {degrees(@speed)}, \"parked\": {degrees(@parked_at())}}"
+}
+
+pub fn Night.telescope_file(self) -> Text {
+  "\{\"mount\": {@mount.json()}, \"rotator\": {@rotator.json()}}"
+}
+
+fn row(name: Str, time: Int, pose: Pose, turns: Int) -> Text {
+  azimuth = pose.mount.floor_mod(turn) + turns * turn
+  rotator = pose.rotator.floor_mod(turn) - turns * turn
+  "{name},{seconds(time)},{degrees(azimuth)},{degrees(rotator)}\n"
+}
+
+// Each name is used for two observations in a row.
+fn target_name(index: Int) -> Text { "M{index / 2 + 1}" }
+
+pub fn Night.list_file(self) -> Text {
+  var list = "target,seconds,azimuth,rotator\n"
+  for i, target in @targets {
+    var time = 0, pose = target.first()
+    list.add(row(target_name(i), time, pose, 0))
+    for step in target.steps {
+      time += step.gap
+      pose.mount += step.mount.size()
+      pose.rotator += step.rotator.size()
+      list.add(row(target_name(i), time, pose, step.turns))
+    }
+  }
+
+  list
+}
+
+// One rule's telescope, and its night so far.
+data Run {
+  pose: Pose,
+  finished: Int = 0,
+  interrupted: Int = 0,
+  out_of_reach: Int = 0,
+  tracked: Int = 0,
+  turning: Int = 0,
+}
+
+// Observes in the chosen way, and returns what the report should say of it.
+fn Run.observe(edit self, night: Night, chosen: Way?) -> Text {
+  Way { start, tracked, limit, end } = chosen else {
+    @out_of_reach += 1
+    return "- - - out of reach"
+  }
+
+  turning = max(
+    night.mount.turning(start.mount - @pose.mount),
+    night.rotator.turning(start.rotator - @pose.rotator),
+  )
+  @pose = end
+  @tracked += tracked
+  @turning += turning
+  cells = "{degrees(start.mount)}° {degrees(start.rotator)}° {seconds(turning)} s"
+  if limit is some(name) {
+    @interrupted += 1
+    "{cells} stops after {seconds(tracked)} s, at {name}"
+  } else {
+    @finished += 1
+    "{cells} finishes"
+  }
+}
+
+// Returns the lines of the report, with one space between words.
+pub fn Night.report_lines(self) -> List<Text> {
+  parked = Pose { mount: @mount.parked_at(), rotator: @rotator.parked_at() }
+  var older = Run { pose: parked }, newer = Run { pose: parked }, avoided = 0
+  var lines: List<Text> = ["# Target Exposure Rule Mount Rotator Turning Tracking"]
+  for i, target in @targets {
+    by_old = older.observe(self, @ways(target, older.pose).first())
+    by_new = newer.observe(self, @ways(target, newer.pose).min_by(way => -way.tracked))
+    is_avoided = by_old.contains("stops") and by_new.contains("finishes")
+    if is_avoided { avoided += 1 }
+    lines.push("{i + 1} {target_name(i)} {seconds(target.exposure())} s old {by_old}")
+    lines.push("new {by_new}{if is_avoided { " (interruption avoided)" } else { "" }}")
+  }
+
+  asked = @targets.sum(target => target.exposure())
+  lines + [
+    "",
+    "Old rule New rule",
+    "Finished {older.finished} {newer.finished}",
+    "Interrupted {older.interrupted} {newer.interrupted}",
+    "Out of reach {older.out_of_reach} {newer.out_of_reach}",
+    "Exposure lost {seconds(asked - older.tracked)} s {seconds(asked - newer.tracked)} s",
+    "Turning {seconds(older.turning)} s {seconds(newer.turning)} s",
+    "",
+    "Interruptions avoided: {avoided}",
+    "Extra turning time: {seconds(newer.turning - older.turning)} s",
+  ]
+}
