@@ -29,10 +29,10 @@ type Targets = List<Target> where 1 <= it.size <= 6
 
 pub data Night { mount: Axis, rotator: Axis, targets: Targets }
 
-data Pose { mount: Int, rotator: Int }
+pub data Pose { mount: Int, rotator: Int }
 
 // `limit` is none if the exposure finishes.
-data Way { start: Pose, tracked: Int, limit: Text?, end: Pose }
+pub data Way { start: Pose, tracked: Int, limit: Text?, end: Pose }
 
 // Returns the last number from `low` to `high` that passes, given that `low` does and that none
 // does after one that doesn't.
@@ -112,6 +112,24 @@ fn Night.ways(self, target: Target, from: Pose) -> List<Way> {
   ways.sorted_by(
     way => (way.start.mount - from.mount).abs() + (way.start.rotator - from.rotator).abs()
   )
+}
+
+fn Night.parked(self) -> Pose {
+  Pose { mount: @mount.parked_at(), rotator: @rotator.parked_at() }
+}
+
+// Returns the way that the old rule takes for each target, and the way that the new one does.
+pub fn Night.choices(self) -> List<(Way?, Way?)> {
+  var choices = List<(Way?, Way?)>(), old_pose = @parked(), new_pose = @parked()
+  for target in @targets {
+    nearest = @ways(target, old_pose).first()
+    longest = @ways(target, new_pose).min_by(way => -way.tracked)
+    old_pose = nearest?.end else old_pose
+    new_pose = longest?.end else new_pose
+    choices.push((nearest, longest))
+  }
+
+  choices
 }
 
 fn decimal(units: Int, places: Int) -> Text {
@@ -195,15 +213,14 @@ fn Run.observe(edit self, night: Night, chosen: Way?) -> Text {
 
 // Returns the lines of the report, with one space between words.
 pub fn Night.report_lines(self) -> List<Text> {
-  parked = Pose { mount: @mount.parked_at(), rotator: @rotator.parked_at() }
-  var older = Run { pose: parked }, newer = Run { pose: parked }, avoided = 0
+  var older = Run { pose: @parked() }, newer = Run { pose: @parked() }, avoided = 0
   var lines: List<Text> = ["# Target Exposure Rule Mount Rotator Turning Tracking"]
-  for i, target in @targets {
-    by_old = older.observe(self, @ways(target, older.pose).first())
-    by_new = newer.observe(self, @ways(target, newer.pose).min_by(way => -way.tracked))
+  for i, (nearest, longest) in @choices() {
+    by_old = older.observe(self, nearest)
+    by_new = newer.observe(self, longest)
     is_avoided = by_old.contains("stops") and by_new.contains("finishes")
     if is_avoided { avoided += 1 }
-    lines.push("{i + 1} {target_name(i)} {seconds(target.exposure())} s old {by_old}")
+    lines.push("{i + 1} {target_name(i)} {seconds(@targets[i].exposure())} s old {by_old}")
     lines.push("new {by_new}{if is_avoided { " (interruption avoided)" } else { "" }}")
   }
 

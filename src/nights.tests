@@ -1,4 +1,6 @@
 import ./helpers { observation_of, telescope }
+import ./inputs
+import ./model as exact
 
 const parked = Pose { mount: 240, rotator: 0 }
 
@@ -108,4 +110,25 @@ test "a night agrees with a model" (model: Model, targets: List<ModelTarget>) {
     expect_same(comparisons[i].by_old, nearest, edit old_pose)
     expect_same(comparisons[i].by_new, longest, edit new_pose)
   }
+}
+
+fn in_millionths(pose: Pose) -> exact.Pose {
+  exact.Pose { mount: pose.mount.units, rotator: pose.rotator.units }
+}
+
+fn as_way(outcome: Attempt?) -> exact.Way? {
+  Attempt { start, tracked, stop, end, .. } = try outcome
+  exact.Way {
+    start: in_millionths(start),
+    tracked: tracked.units,
+    limit: stop.map(stopped => "{stopped.limit}"),
+    end: in_millionths(end),
+  }
+}
+
+// The report doesn't show where an exposure ends, so it can hide a rounding error there.
+test "with odd angles and times, each attempt ends just where a model's does" (night: exact.Night) {
+  (real, start) = inputs.read_telescope(night.telescope_file())
+  comparisons = compare(real, start, inputs.read_night(night.list_file()))
+  expect comparisons.map(both => (as_way(both.by_old), as_way(both.by_new))) == night.choices()
 }
