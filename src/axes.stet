@@ -17,6 +17,7 @@ pub spec fn Axis.can_start_at(self, track: Track, position: Angle) -> Bool {
 // Returns every position within the limits that faces the start of the track, lowest first.
 pub fn Axis.starts(self, track: Track) -> List<Angle> {
   claim every position: Angle { result.has(position) == @can_start_at(track, position) }
+  claim result.is_sorted()
 
   var starts = List<Angle>()
   var next = @low + turn_up(@low, track.first_direction)
@@ -27,6 +28,8 @@ pub fn Axis.starts(self, track: Track) -> List<Angle> {
     invariant every position: Angle {
       starts.has(position) == (@can_start_at(track, position) and position < next)
     }
+
+    invariant starts.is_sorted() and every start in starts { start < next }
 
     starts.push(next)
     next += full_turn
@@ -123,12 +126,17 @@ pub spec fn Axis.lasts_from(self, track: Track, start: Angle, needed: Elapsed) -
   @can_start_at(track, start) and @tracking_time(track, start) >= needed
 }
 
+// Whether `start` is nearer to `current` than `other` is, or is as near and no higher.
+pub spec fn is_preferred(start: Angle, other: Angle, current: Angle) -> Bool {
+  ((start - current).abs(), start) <= ((other - current).abs(), other)
+}
+
 // Of the starts that can follow the track for the `needed` time, returns the nearest to `current`.
 pub fn Axis.nearest_start(self, track: Track, current: Angle, needed: Elapsed) -> Angle? {
   claim if result is some(nearest) { @lasts_from(track, nearest, needed) }
   claim every start: Angle {
     if @lasts_from(track, start, needed) {
-      result is some(nearest) and (nearest - current).abs() <= (start - current).abs()
+      result is some(nearest) and is_preferred(nearest, start, current)
     }
   }
 

@@ -1,7 +1,7 @@
 // Runs a night's list under both rules. Each rule carries on from where it left the telescope.
 import ./angles { Angle, is_same_direction }
 import ./attempts { Attempt, attempt }
-import ./axes { Axis }
+import ./axes { Axis, is_preferred }
 import ./old_rule { OldRule }
 import ./telescopes { Observation, Pose, Telescope }
 import ./tracks { Elapsed, Track }
@@ -55,7 +55,8 @@ spec fn is_best(telescope: Telescope, observation: Observation, outcome: Attempt
     }
 }
 
-// Whether no start that's safe for as long is nearer to `from`, on either axis.
+// Whether no start that's safe for as long is nearer to `from`, or as near and lower, on either
+// axis.
 spec fn is_nearest(
   telescope: Telescope,
   observation: Observation,
@@ -65,8 +66,8 @@ spec fn is_nearest(
   every other: Pose {
     if telescope.can_start_at(observation, other)
         and telescope.is_safe_until(observation, other, best.tracked) {
-      (best.start.mount - from.mount).abs() <= (other.mount - from.mount).abs()
-        and (best.start.rotator - from.rotator).abs() <= (other.rotator - from.rotator).abs()
+      is_preferred(best.start.mount, other.mount, from.mount)
+        and is_preferred(best.start.rotator, other.rotator, from.rotator)
     }
   }
 }

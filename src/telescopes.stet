@@ -1,6 +1,6 @@
 // The new rule, which chooses a start for both axes by looking at the whole exposure.
 import ./angles { Angle }
-import ./axes { Axis }
+import ./axes { Axis, is_preferred }
 import ./tracks { Elapsed, Track }
 
 pub data Telescope { mount: Axis, rotator: Axis }
@@ -93,13 +93,13 @@ pub fn Telescope.choose(self, observation: Observation, current: Pose) -> Pose? 
     }
   }
 
-  // No start that lasts as long is nearer, on either axis.
+  // No start that lasts as long is nearer, or as near and lower, on either axis.
   claim every other: Pose {
     if result is some(chosen)
         and @can_start_at(observation, other)
         and @tracking_time(observation, other) == @tracking_time(observation, chosen) {
-      (chosen.mount - current.mount).abs() <= (other.mount - current.mount).abs()
-        and (chosen.rotator - current.rotator).abs() <= (other.rotator - current.rotator).abs()
+      is_preferred(chosen.mount, other.mount, current.mount)
+        and is_preferred(chosen.rotator, other.rotator, current.rotator)
     }
   }
 
