@@ -48,10 +48,12 @@ EmptyNight is Shown {
 }
 
 // Whether an observation's two tracks have a point for each row and no others, at the row's time,
-// with the mount facing its azimuth and the rotator facing its angle.
+// with the mount facing its azimuth and the rotator facing its angle. The last row ends the
+// exposure.
 spec fn is_made_of(observation: Observation, rows: [Row]) -> Bool {
   Observation { target, mount, rotator } = observation
-  mount.points.size == rows.size and rotator.points.size == rows.size and every i, row in rows {
+  if mount.points.size != rows.size or rotator.points.size != rows.size { return false }
+  observation.exposure() == rows.last()?.seconds and every i, row in rows {
     target == row.target
       and mount.has_sample(i, row.seconds, row.azimuth)
       and rotator.has_sample(i, row.seconds, row.rotator)
