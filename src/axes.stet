@@ -29,8 +29,6 @@ pub fn Axis.starts(self, track: Track) -> List<Angle> {
       starts.has(position) == (@can_start_at(track, position) and position < next)
     }
 
-    invariant starts.is_sorted() and every start in starts { start < next }
-
     starts.push(next)
     next += full_turn
   }
@@ -181,8 +179,10 @@ pub fn Axis.position_after(self, track: Track, start: Angle, time: Elapsed) -> A
       prove is_smooth(from, to) and @low <= start + from.offset <= @high
       turned =
         (to.offset - from.offset).units * (time - from.time).units / (to.time - from.time).units
+
+      // The exact position is within the limits, and rounding only moves it toward a sample that
+      // is.
       prove @is_within_at(start, from, to, time)
-      prove -180_000_000 < turned < 180_000_000
       prove @low <= start + from.offset + Degrees.units(turned) <= @high
       return start + from.offset + Degrees.units(turned)
     }

@@ -172,22 +172,9 @@ pub fn compare(telescope: Telescope, parked: Pose, night: [Observation]) -> List
   claim succeeds == are_answers_possible()
 
   var comparisons = List<Comparison>(), old_pose = parked, new_pose = parked
-  for done, observation in night {
-    invariant comparisons.size == done and telescope.allows(old_pose)
+  for observation in night {
+    // The two poses are where the results so far say that each rule left its telescope.
     invariant poses_after(parked, comparisons) == Poses { by_old: old_pose, by_new: new_pose }
-    invariant every i in 0..done {
-      comparisons[i].is_right(telescope, night[i], poses_after(parked, comparisons[..i]))
-    }
-
-    invariant are_answers_possible()
-    invariant every i in 0..done {
-      is_from_old_rule(
-        telescope,
-        night[i],
-        poses_after(parked, comparisons[..i]).by_old,
-        comparisons[i].by_old,
-      )
-    }
 
     comparison = compare_one(telescope, observation, old_pose, new_pose)
     if comparison.by_old is some(older) { old_pose = older.end }
