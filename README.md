@@ -34,7 +34,7 @@ Extra turning time: 47.292 s
 
 Mount and Rotator are the positions to start from, and Turning is the time to get there, with both axes turning at once at their given speeds. If no start can finish, the new rule takes one that lasts longest, and its row says how long. A target that an axis can't face at all is "out of reach", and is skipped. The extra turning time is the new rule's total less the old one's, so it can be negative.
 
-It exits with 0 after any report, 2 for bad input, 3 if the report couldn't be written, and 1 if the C function gave an impossible answer.
+It exits with 0 after any report, 2 for bad input, 3 if the report couldn't be written, and 1 if the C function gave an impossible answer. If the C crashes, or answers with an angle beyond ±3600°, it stops with 101 and prints no report.
 
 ## Its input
 **The telescope** is JSON. For each axis, it has the limits, the speed in degrees a second, and where the night starts. An axis may touch a limit.
@@ -60,15 +60,38 @@ Between two rows, each axis is taken to turn steadily, by the shorter way, and t
 Angles are in degrees, from -3600 to 3600, and speeds are from 0.001 to 360. Both have at most six decimal places. Times have at most three, and go up to a million seconds. Anything else is refused, and never rounded.
 
 ## What's proved
-For every telescope and list, once they've been read:
-- Each chosen position is within its limits, and is the requested direction plus a whole number of turns.
-- If any start can finish the exposure, the chosen one does.
-- Both axes are within their limits at every millisecond of the tracking time that's given. If that's less than the exposure, no start would last a millisecond longer.
-- No start that lasts as long is nearer, on either axis, to the pose that the choice is made from.
-- The new rule never tracks a target for less time than the old one.
-- Unwrapping keeps each sample's time and direction, and makes every step less than half a turn.
+These hold for every telescope and every list.
+
+**From the list's rows to tracks**
+- Every row is used, in order. An observation's two tracks have just its rows' times, with the mount facing their azimuths and the rotator their angles, and its exposure ends at its last row.
+- Every step of a track is less than half a turn.
+- A row whose cells can be read is refused just when it has no target, or isn't at 0 seconds and can't continue the row before: there's none, the target differs, the time isn't later, or a direction is exactly opposite.
+
+**The new rule's choices**
+- If any start can finish the exposure, the chosen one does. Otherwise no start would last a millisecond longer.
+- No start that lasts as long is nearer, on either axis, to where the new rule left the telescope. Of two that are as near, it takes the lower.
+- It never tracks a target for less time than the old rule does.
+
+**Both rules, for each observation of a night**
+- Each chosen position is within its limits, and is the requested direction plus a whole number of turns. A target is skipped only if there's no such position.
+- Both axes are within their limits at every millisecond of the tracking time that's given. If that's less than the exposure, the axes that are named, and no others, would be past a limit a millisecond later.
+- The telescope is left within its limits, and where its tracks had got to when tracking ended. Between two samples, that's rounded toward the earlier one, by less than a millionth of a degree.
+- The turning time is the fewest milliseconds in which both axes can get to the start, from where that same rule left them, or from where they were parked.
+- Each old choice is what the C function answered when it was given that axis's limits, the requested direction, and where the old rule left the axis.
+
+**The totals**
+- Each rule's counts, exposure lost and turning are the sums of its observations', and the extra turning time is the new rule's total less the old one's.
+- The interruptions avoided are the observations that the old rule cuts short and the new one finishes. That's also how many more it finishes, and how many fewer it cuts short.
+
+The proofs begin at the numbers that the CSV and JSON libraries decode, and end at the numbers that go into the report. They take each axis to turn steadily between rows, as above. Choosing a start and working out what comes of it are proved never to panic. The other proofs are about runs that don't.
 
 ## What's checked at run time, or only tested
-Nothing is proved about the C, which runs in a sandbox. Each of its answers is checked to face the target and to be within the limits. That it's the shorter turn is only tested.
+Nothing is proved about the C, which runs in a sandbox. Each of its answers is checked at run time to face the target and to be within the limits, and it may only have no answer if there's no such position. It's proved that the comparison is refused just when an answer is wrong in one of those ways.
 
-So are reading the files, turning times, which limit is named, where each exposure leaves the telescope for the next, the totals and the printed report. One test compares generated nights with a model that tries every start and moves the telescope a second at a time.
+These are only tested:
+- That the C function takes the shorter turn.
+- Reading the telescope's file, and turning a row's cells into numbers.
+- That the command passes what it read to the comparison, and prints each result in the right place.
+- Error messages and exit codes.
+
+Generated nights are compared with two models, each of which tries every start. One, in src/nights.tests, has round angles and so many ties, and moves the telescope a second at a time. The other, src/model.tests, has odd angles, uneven samples and a speed for each axis. It writes both files, and predicts where each exposure ends and every word of the command's report, totals included.
