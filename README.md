@@ -83,7 +83,7 @@ These hold for every telescope and every list.
 - Each rule's counts, exposure lost and turning are the sums of its observations', and the extra turning time is the new rule's total less the old one's.
 - The interruptions avoided are the observations that the old rule cuts short and the new one finishes. That's also how many more it finishes, and how many fewer it cuts short.
 
-The proofs begin at the numbers that the CSV and JSON libraries decode, and end at the numbers that go into the report. They take each axis to turn steadily between rows, as above. Choosing a start and working out what comes of it are proved never to panic. The other proofs are about runs that don't.
+The proofs begin at the numbers that the CSV and JSON libraries decode, and end at the numbers that go into the report. They take each axis to turn steadily between rows, as above. The new rule's choosing, and working out what comes of a start, are proved never to panic. The other proofs say nothing of a run that panics.
 
 ## What's checked at run time, or only tested
 Nothing is proved about the C, which runs in a sandbox. Each of its answers is checked at run time to face the target and to be within the limits, and it may only have no answer if there's no such position. It's proved that the comparison is refused just when an answer is wrong in one of those ways.
