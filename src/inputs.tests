@@ -37,6 +37,12 @@ test "columns are found by name, and spaces around cells are dropped" {
     == [observation_of([1.5], [5])]
 }
 
+test "other columns are ignored, even if two have the same name or are blank" {
+  names =
+    each("target,seconds,azimuth,error,rotator,error", "target, seconds, azimuth, , rotator, ")
+  expect read_night("{names}\nVega,0,1.5,0.1,5,0.2\n") == [observation_of([1.5], [5])]
+}
+
 fn night_error(rows: Str) -> Text {
   _ = read_night(header + rows) catch e { return "{e}" }
   "no error"
