@@ -72,4 +72,57 @@ test "a number is never rounded or clamped" {
   expect night_error("A,-1,0,0") == "seconds: must be 0 to 1000000, on line 2"
 }
 
+// What another column's name or cell might look like. There are few, so that they often repeat.
+table Filler | cell: Str {
+  empty      | ""
+  blank      | " "
+  word       | "error"
+  padded     | " error"
+  number     | "7"
+  numbered   | "1 error"
+  capital    | "Azimuth"
+  comma      | `"error, ""rms"""`
+  wrapped    | "\"error\n(deg)\""
+}
+
+type Place = Int where 0 <= it <= 4
+data OtherColumn { place: Place, name: Filler, value: Filler }
+
+// Adds a line with the other columns among its four cells. The first line is the header.
+fn add_line(edit list: Text, cells: Str, others: [OtherColumn]) {
+  var line = cells.split(',').list()
+  for other in others {
+    line.insert(other.place, if list.is_blank() { other.name.cell } else { other.value.cell })
+  }
+
+  list.add("{line.join(",")}\n")
+}
+
+test "other columns never change what's read" (others: List<OtherColumn>) {
+  var list: Text = each("", "\n")
+  for cells in ["target, seconds, azimuth, rotator", "Vega,0,350,5", "Vega,100,10,6"] {
+    add_line(edit list, cells, others)
+  }
+
+  expect read_night(list) == [observation_of([350, 10], [5, 6])]
+
+  // A bad row is still found on its own line, however many lines the cells above it take.
+  line = list.count("\n") + 1
+  add_line(edit list, "Vega,100,11,7", others)
+  expect read_night(list) fails BadRow { line, problem: :not_later }
+}
+
+test "a column that's needed can't be given twice" (others: List<OtherColumn>) {
+  repeated = each("target", "seconds", "azimuth", "rotator", " azimuth")
+  var list = ""
+  add_line(edit list, "target,seconds,azimuth,rotator,{repeated}", others)
+  add_line(edit list, "Vega,0,350,5,0", others)
+  _ = read_night(list) catch e {
+    expect "{e}".contains("the same name") or "{e}".contains("appears twice")
+    return
+  }
+
+  panic("the list was accepted")
+}
+
 test "an empty list is refused" { expect read_night(each("", header)) fails EmptyNight {} }
