@@ -18,4 +18,5 @@
 - If two choices are equally good and equally near, both rules take the lower position.
 - An observation may have just one row. It's a pointing with no exposure, and counts as finished.
 - A list with no observations is refused, and so is a target with no name.
-- Other columns in the list are ignored, but an unknown field in the telescope's file is refused.
+- Other columns in the list are ignored, even if their names repeat. A needed column that's given twice is refused.
+- An unknown field in the telescope's file is refused.

@@ -91,6 +91,7 @@ Nothing is proved about the C, which runs in a sandbox. Each of its answers is c
 These are only tested:
 - That the C function takes the shorter turn.
 - Reading the telescope's file, and turning a row's cells into numbers.
+- That no row is lost or changed when two of a list's other columns have the same name. The header is rewritten first, and the proofs begin after that.
 - That the command passes what it read to the comparison, and prints each result in the right place.
 - Error messages and exit codes.
 

@@ -94,19 +94,44 @@ spec fn row_count(text: [u8]) -> Int { csv.table_of(text, ',').size }
 // The rows that the CSV reader has decoded so far, in order.
 spec fn decoded_rows() -> [Row] { csv.Reader.decode<Row>.calls.filter_map(call => call.result) }
 
+// The CSV reader refuses a header that repeats a name, even one that no Row uses.
+fn repeats_a_name(text: Str) -> Bool {
+  _ = csv.named_reader(text, ',') catch e { return e.kind is :duplicate_column }
+  false
+}
+
+// Puts each unused column's number before its name. The name is kept, since it may hold a line
+// break, and the rows have to stay on their lines.
+fn with_other_columns_numbered(text: Str) -> Text {
+  var header = csv.reader(text, ','), changes = List<csv.Change>()
+  _ = header.next()
+  needed = csv.column_names<Row>()
+  for i, name in header.row {
+    if not needed.has(name.trim()) { changes.push(:set(header.row_number, i, "{i + 1} {name}")) }
+  }
+
+  csv.with_changes(text, csv.Writer.for_programs(','), changes) catch csv.MissingRow { .. } {
+    panic("the header was just read")
+  }
+}
+
 // A row at 0 seconds begins an observation, and the rows after it are the rest of its track.
 pub fn read_night(text: Str) -> List<Observation> {
   claim if succeeds { is_listed_by(result, decoded_rows()) }
   claim (fails BadRow) == not are_acceptable(decoded_rows())
-  claim if succeeds { decoded_rows().size == row_count(below_header(text)) }
+  claim if succeeds and csv.named_reader never failed {
+    decoded_rows().size == row_count(below_header(text))
+  }
 
-  var night = List<Observation>(), reader = csv.named_reader(text, ',')
+  renamed = if repeats_a_name(text) { with_other_columns_numbered(text) } else { none }
+  list: Str = renamed else text
+  var night = List<Observation>(), reader = csv.named_reader(list, ',')
   spec var rows: List<Row> = []
   while reader.next() {
     invariant rows == decoded_rows() and is_listed_by(night, rows)
     invariant are_acceptable(rows)
     invariant reader.separator_byte() == ',' and not reader.is_exact()
-    invariant rows.size + row_count(reader.remaining()) == row_count(below_header(text))
+    invariant rows.size + row_count(reader.remaining()) == row_count(below_header(list))
 
     row = reader.decode<Row>(csv.RecordOptions { trim_cells: true })
     add_row(edit night, row, proof_only(rows)) catch problem {
