@@ -66,6 +66,7 @@ These hold for every telescope and every list.
 - Every row is used, in order. An observation's two tracks have just its rows' times, with the mount facing their azimuths and the rotator their angles, and its exposure ends at its last row.
 - Every step of a track is less than half a turn.
 - A row whose cells can be read is refused just when it has no target, or isn't at 0 seconds and can't continue the row before: there's none, the target differs, the time isn't later, or a direction is exactly opposite.
+- A list is refused for no other reason, unless it has no rows, or the CSV library can't read its header, a row or a cell.
 
 **The new rule's choices**
 - If any start can finish the exposure, the chosen one does. Otherwise no start would last a millisecond longer.
@@ -91,7 +92,7 @@ Nothing is proved about the C, which runs in a sandbox. Each of its answers is c
 These are only tested:
 - That the C function takes the shorter turn.
 - Reading the telescope's file, and turning a row's cells into numbers.
-- That no row is lost or changed when two of a list's other columns have the same name. The header is rewritten first, and the proofs begin after that.
+- That a list is accepted, with no row lost or changed, when two of its other columns have the same name. Its header is rewritten first.
 - That the command passes what it read to the comparison, and prints each result in the right place.
 - Error messages and exit codes.
 

@@ -94,6 +94,11 @@ spec fn row_count(text: [u8]) -> Int { csv.table_of(text, ',').size }
 // The rows that the CSV reader has decoded so far, in order.
 spec fn decoded_rows() -> [Row] { csv.Reader.decode<Row>.calls.filter_map(call => call.result) }
 
+// Whether the CSV reader has refused the header, a row or one of its cells.
+spec fn has_reader_failed() -> Bool {
+  csv.named_reader failed or csv.Reader.next failed or csv.Reader.decode<Row> failed
+}
+
 // The CSV reader refuses a header that repeats a name, even one that no Row uses.
 fn repeats_a_name(text: Str) -> Bool {
   _ = csv.named_reader(text, ',') catch e { return e.kind is :duplicate_column }
@@ -121,6 +126,11 @@ pub fn read_night(text: Str) -> List<Observation> {
   claim (fails BadRow) == not are_acceptable(decoded_rows())
   claim if succeeds and csv.named_reader never failed {
     decoded_rows().size == row_count(below_header(text))
+  }
+
+  // A good list is never turned away.
+  claim if fails {
+    fails BadRow or has_reader_failed() or row_count(below_header(text)) == 0
   }
 
   renamed = if repeats_a_name(text) { with_other_columns_numbered(text) } else { none }
