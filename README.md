@@ -62,7 +62,8 @@ Angles are in degrees, from -3600 to 3600, and speeds are from 0.001 to 360. Bot
 ## What's proved
 These hold for every telescope and every list.
 
-**From the list's rows to tracks**
+**From the two files to the telescope and its tracks**
+- Each axis's limits, speed and parked position are the ones in the telescope's file.
 - Every row is used, in order. An observation's two tracks have just its rows' times, with the mount facing their azimuths and the rotator their angles, and its exposure ends at its last row.
 - Every step of a track is less than half a turn.
 - A row whose cells can be read is refused just when it has no target, or isn't at 0 seconds and can't continue the row before: there's none, the target differs, the time isn't later, or a direction is exactly opposite.
@@ -91,7 +92,7 @@ Nothing is proved about the C, which runs in a sandbox. Each of its answers is c
 
 These are only tested:
 - That the C function takes the shorter turn.
-- Reading the telescope's file, and turning a row's cells into numbers.
+- Turning the text of the two files into numbers.
 - That a list is accepted, with no row lost or changed, when two of its other columns have the same name. Its header is rewritten first.
 - That the command passes what it read to the comparison, and prints each result in the right place.
 - Error messages and exit codes.
