@@ -37,6 +37,12 @@ test "each kind of outcome is shown and added up" {
     """
 }
 
+test "both limits are named if the two axes reach them together" {
+  night = [observation_of([260, 280], [190, 210])]
+  text = report(compare(telescope, Pose { mount: 240, rotator: 170 }, night))
+  expect text.contains("stops after 50 s, at both limits\n")
+}
+
 test "the extra turning time is negative if the new rule turns less" {
   night = [observation_of([180, 280], [0, 0]), observation_of([0], [0])]
   text = report(compare(telescope, Pose { mount: 10, rotator: 0 }, night))
