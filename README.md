@@ -32,7 +32,7 @@ Interruptions avoided: 2
 Extra turning time: 47.292 s
 ```
 
-Mount and Rotator are the positions to start from, and Turning is the time to get there, with both axes turning at once at their given speeds. If no start can finish, the new rule takes one that lasts longest, and its row says how long. A target that an axis can't face at all is "out of reach", and is skipped. The extra turning time is the new rule's total less the old one's, so it can be negative.
+Mount and Rotator are the positions to start from, and Turning is the time to get there, with both axes turning at once at their given speeds. If no start can finish, the new rule takes one that lasts longest, and its row says how long. A target that an axis can't face at its first row is "out of reach". It's skipped even if it comes within reach later, and its whole exposure counts as lost. The extra turning time is the new rule's total less the old one's, so it can be negative.
 
 It exits with 0 after any report, 2 for bad input, 3 if the report couldn't be written, and 1 if the C function gave an impossible answer. If the C crashes, or answers with an angle beyond ±3600°, it stops with 101 and prints no report.
 
@@ -57,7 +57,7 @@ M81,1800,359.10,177.86
 
 Between two rows, each axis is taken to turn steadily, by the shorter way, and to keep up whatever its speed. So sample closely near the zenith, where real tracks curve sharply, and set the limits a little inside the real ones. A step of exactly 180° could be either way, and is refused.
 
-Angles are in degrees, from -3600 to 3600, and speeds are from 0.001 to 360. Both have at most six decimal places. Times have at most three, and go up to a million seconds. Anything else is refused, and never rounded.
+Angles are in degrees, from -3600 to 3600, and speeds are from 0.001 to 360. Both have at most six decimal places. Times have at most three, and go up to a million seconds. Anything else is refused, and never rounded. Write the list's numbers out in full, since one such as 1.9218e+02 is refused too.
 
 ## What's proved
 These hold for every telescope and every list.
@@ -85,7 +85,7 @@ These hold for every telescope and every list.
 - Each rule's counts, exposure lost and turning are the sums of its observations', and the extra turning time is the new rule's total less the old one's.
 - The interruptions avoided are the observations that the old rule cuts short and the new one finishes. That's also how many more it finishes, and how many fewer it cuts short.
 
-The proofs begin at the numbers that the CSV and JSON libraries decode, and end at the numbers that go into the report. They take each axis to turn steadily between rows, as above. The new rule's choosing, and working out what comes of a start, are proved never to panic. The other proofs say nothing of a run that panics.
+The proofs begin at the numbers that the CSV and JSON libraries decode, and end at the numbers that go into the report. They take each axis to turn steadily between rows, and to keep up whatever its speed. The new rule's choosing, and working out what comes of a start, are proved never to panic. The other proofs say nothing of a run that panics.
 
 ## What's checked at run time, or only tested
 Nothing is proved about the C, which runs in a sandbox. Each of its answers is checked at run time to face the target and to be within the limits, and it may only have no answer if there's no such position. It's proved that the comparison is refused just when an answer is wrong in one of those ways.

@@ -66,6 +66,8 @@ test "a row that doesn't belong to a track is refused, with its line" {
 test "a number is never rounded or clamped" {
   expect night_error("A,0,1.1234567,0")
     == "azimuth: must be a number with at most 6 decimal places, on line 2"
+  expect night_error("A,0,1.9218e+02,0")
+    == "azimuth: must be a number with at most 6 decimal places, on line 2"
   expect night_error("A,0,0,nan")
     == "rotator: must be a number with at most 6 decimal places, on line 2"
   expect night_error("A,0,4000,0") == "azimuth: must be -3600 to 3600, on line 2"

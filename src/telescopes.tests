@@ -30,4 +30,7 @@ test "the mount doesn't go the long way if the rotator stops first anyway" {
 test "there's no choice if the target is out of one axis's reach" {
   narrow = Telescope { ..telescope, rotator: Axis { low: -90, high: 90, speed: 4 } }
   expect narrow.choose(observation_of([0], [91]), Pose { mount: 0, rotator: 0 }) is none
+
+  // Coming within reach later doesn't help.
+  expect narrow.choose(observation_of([0, 0], [91, 60]), Pose { mount: 0, rotator: 0 }) is none
 }
