@@ -24,6 +24,39 @@ test "the list is read from a file or from standard input" with scenarios {
   })
 }
 
+fn expect_report(list: Str, report: Str) {
+  with_tool(() => {
+    expect run_command("telescope", input: list) == CommandResult { stdout: report }
+  })
+}
+
+test "a track near the zenith stops where the mount can't keep up" with scenarios {
+  list = """
+    target,seconds,azimuth,rotator
+    Zenith,0,90.68,-87.99
+    Zenith,590,144.66,-35.32
+    Zenith,600,180,0
+    Zenith,1200,269.32,87.99
+
+    """
+  expect_report(list, """
+    #  Target  Exposure  Rule   Mount  Rotator  Turning  Tracking
+    1  Zenith    1200 s  old   90.68°  -87.99°  44.66 s  stops after 590 s, too fast for the mount
+                         new   90.68°  -87.99°  44.66 s  stops after 590 s, too fast for the mount
+
+                   Old rule  New rule
+    Finished              0         0
+    Interrupted           1         1
+    Out of reach          0         0
+    Exposure lost     610 s     610 s
+    Turning         44.66 s   44.66 s
+
+    Interruptions avoided: 0
+    Extra turning time: 0 s
+
+    """)
+}
+
 test "the whole report agrees with a model" (night: model.Night) with scenarios {
   with_tool(() => {
     write_file("generated", night.telescope_file())
