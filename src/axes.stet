@@ -50,7 +50,7 @@ spec fn Axis.is_within_at(self, start: Angle, from: Point, to: Point, time: Elap
 }
 
 // Whether the axis is within its limits at every millisecond up to `end`.
-pub spec fn Axis.is_safe_until(self, track: Track, start: Angle, end: Elapsed) -> Bool {
+pub spec fn Axis.is_within_until(self, track: Track, start: Angle, end: Elapsed) -> Bool {
   @allows(start) and every i in 1..track.points.size {
     every time: Elapsed {
       if track.points[i - 1].time <= time <= track.points[i].time and time <= end {
@@ -60,9 +60,33 @@ pub spec fn Axis.is_safe_until(self, track: Track, start: Angle, end: Elapsed) -
   }
 }
 
-// Whether every sample of the track is within the limits.
+// Whether the axis can turn as far as it has to in the millisecond after `time`, between two
+// points.
+spec fn Axis.keeps_up_at(self, from: Point, to: Point, time: Elapsed) -> Bool {
+  turned = scaled_position(0, from, to, time + 0.001) - scaled_position(0, from, to, time)
+  turned.abs() * 1000 <= @speed.units * (to.time.units - from.time.units)
+}
+
+// Whether the axis never has to turn faster than its speed, in any millisecond before `end`.
+pub spec fn Axis.keeps_up_until(self, track: Track, end: Elapsed) -> Bool {
+  every i in 1..track.points.size {
+    every time: Elapsed {
+      if track.points[i - 1].time <= time < track.points[i].time and time < end {
+        @keeps_up_at(track.points[i - 1], track.points[i], time)
+      }
+    }
+  }
+}
+
+// What an operator relies on, when told that tracking can last until `end`.
+pub spec fn Axis.is_safe_until(self, track: Track, start: Angle, end: Elapsed) -> Bool {
+  @is_within_until(track, start, end) and @keeps_up_until(track, end)
+}
+
+// Whether every sample of the track is within the limits, and the axis keeps up all the way.
 pub spec fn Axis.can_finish(self, track: Track, start: Angle) -> Bool {
-  every point in track.points { @low <= start + point.offset <= @high }
+  (every point in track.points { @low <= start + point.offset <= @high })
+    and @keeps_up_until(track, track.duration())
 }
 
 // Returns how long the axis can follow the track from `start`, up to the whole exposure.
