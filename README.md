@@ -34,6 +34,8 @@ Extra turning time: 47.292 s
 
 Mount and Rotator are the positions to start from, and Turning is the time to get there, with both axes turning at once at their given speeds. If no start can finish, the new rule takes one that lasts longest, and its row says how long. A target that an axis can't face at its first row is "out of reach". It's skipped even if it comes within reach later, and its whole exposure counts as lost. The extra turning time is the new rule's total less the old one's, so it can be negative.
 
+A step between two rows is too fast for an axis if its angle is more than that axis's speed times the step's time. One at just that speed is fine. Under both rules, tracking ends at the row that begins the first such step, even at 0 s, unless a cable limit ends it sooner. The report then says "stops after 590 s, too fast for the mount", or "for the rotator", or "for both axes" if that step is too fast for both. If a limit would end tracking at the same time, it isn't named, since unwinding wouldn't help. The exposure counts as interrupted.
+
 It exits with 0 after any report, 2 for bad input, 3 if the report couldn't be written, and 1 if the C function gave an impossible answer. If the C crashes, or answers with an angle beyond ±3600°, it stops with 101 and prints no report.
 
 ## Its input
@@ -55,7 +57,7 @@ M81,900,1.33,183.15
 M81,1800,359.10,177.86
 ```
 
-Between two rows, each axis is taken to turn steadily, by the shorter way, and to keep up whatever its speed. So sample closely near the zenith, where real tracks curve sharply, and set the limits a little inside the real ones. A step of exactly 180° could be either way, and is refused.
+Between two rows, each axis is taken to turn steadily, by the shorter way. So sample closely near the zenith, where real tracks curve sharply, and set the limits a little inside the real ones. A step of exactly 180° could be either way, and is refused.
 
 Angles are in degrees, from -3600 to 3600, and speeds are from 0.001 to 360. Both have at most six decimal places. Times have at most three, and go up to a million seconds. Anything else is refused, and never rounded. Write the list's numbers out in full, since one such as 1.9218e+02 is refused too.
 
@@ -70,13 +72,14 @@ These hold for every telescope and every list.
 - A list is refused for no other reason, unless it has no rows, or the CSV library can't read its header, a row or a cell.
 
 **The new rule's choices**
-- If any start can finish the exposure, the chosen one does. Otherwise no start would last a millisecond longer.
+- If any start can finish the exposure, within both axes' limits and speeds, the chosen one does. Otherwise no start would last a millisecond longer.
 - No start that lasts as long is nearer, on either axis, to where the new rule left the telescope. Of two that are as near, it takes the lower.
 - It never tracks a target for less time than the old rule does.
 
 **Both rules, for each observation of a night**
 - Each chosen position is within its limits, and is the requested direction plus a whole number of turns. A target is skipped only if there's no such position.
-- Both axes are within their limits at every millisecond of the tracking time that's given. If that's less than the exposure, the axes that are named, and no others, would be past a limit a millisecond later.
+- In every millisecond of the tracking time that's given, both axes are within their limits, and neither has to turn faster than its speed.
+- If that time is less than the exposure, the track is called too fast for just the axes that couldn't keep up for a millisecond more. If both could, the axes whose limits are named, and no others, would by then be past a limit.
 - The telescope is left within its limits, and where its tracks had got to when tracking ended. Between two samples, that's rounded toward the earlier one, by less than a millionth of a degree.
 - The turning time is the fewest milliseconds in which both axes can get to the start, from where that same rule left them, or from where they were parked.
 - Each old choice is what the C function answered when it was given that axis's limits, the requested direction, and where the old rule left the axis.
@@ -85,7 +88,7 @@ These hold for every telescope and every list.
 - Each rule's counts, exposure lost and turning are the sums of its observations', and the extra turning time is the new rule's total less the old one's.
 - The interruptions avoided are the observations that the old rule cuts short and the new one finishes. That's also how many more it finishes, and how many fewer it cuts short.
 
-The proofs begin at the numbers that the CSV and JSON libraries decode, and end at the numbers that go into the report. They take each axis to turn steadily between rows, and to keep up whatever its speed. The new rule's choosing, and working out what comes of a start, are proved never to panic. The other proofs say nothing of a run that panics.
+The proofs begin at the numbers that the CSV and JSON libraries decode, and end at the numbers that go into the report. They take each axis to turn steadily between rows. The new rule's choosing, and working out what comes of a start, are proved never to panic. The other proofs say nothing of a run that panics.
 
 ## What's checked at run time, or only tested
 Nothing is proved about the C, which runs in a sandbox. Each of its answers is checked at run time to face the target and to be within the limits, and it may only have no answer if there's no such position. It's proved that the comparison is refused just when an answer is wrong in one of those ways.
@@ -97,4 +100,4 @@ These are only tested:
 - That the command passes what it read to the comparison, and prints each result in the right place.
 - Error messages and exit codes.
 
-Generated nights are compared with two models, each of which tries every start. One, in src/nights.tests, has round angles and so many ties, and moves the telescope a second at a time. The other, src/model.tests, has odd angles, uneven samples and a speed for each axis. It writes both files, and predicts where each exposure ends and every word of the command's report, totals included.
+Generated nights are compared with two models, each of which tries every start. One, in src/nights.tests, has round angles and so many ties, and moves the telescope a second at a time. The other, src/model.tests, has odd angles and speeds, uneven samples, and steps with just enough time or a millisecond too little. It writes both files, and predicts where each exposure ends and every word of the command's report, totals included.

@@ -3,11 +3,14 @@ import ./axes { is_on_track }
 import ./telescopes { Observation, Pose, Telescope }
 import ./tracks { Elapsed, Seconds }
 
-// Whose limit ends an exposure early.
-pub table Stop | limit: Str {
-  mount        | "the mount's limit"
-  rotator      | "the rotator's limit"
-  both         | "both limits"
+// What ends an exposure early.
+pub table Stop  | reason: Str {
+  mount_limit   | "at the mount's limit"
+  rotator_limit | "at the rotator's limit"
+  both_limits   | "at both limits"
+  mount_speed   | "too fast for the mount"
+  rotator_speed | "too fast for the rotator"
+  both_speeds   | "too fast for both axes"
 }
 
 pub data Attempt {
@@ -35,14 +38,21 @@ spec fn Attempt.has_true_tracking(self, telescope: Telescope, observation: Obser
     }
 }
 
-// An exposure that ends early names just the axes that would be past a limit a millisecond later.
+// An exposure that ends early names just the axes that couldn't keep up for a millisecond more. If
+// both could, it names just those that would then be past a limit.
 spec fn Attempt.has_true_stop(self, telescope: Telescope, observation: Observation) -> Bool {
   stop = @stop else return @tracked == observation.exposure()
+  if @tracked >= observation.exposure() { return false }
   Telescope { mount, rotator } = telescope
-  @tracked < observation.exposure()
-    and mount.is_safe_until(observation.mount, @start.mount, @tracked + 0.001) == (stop == :rotator)
-    and rotator.is_safe_until(observation.rotator, @start.rotator, @tracked + 0.001)
-      == (stop == :mount)
+  later: Elapsed = @tracked + 0.001
+  mount.keeps_up_until(observation.mount, later) == (stop is not :mount_speed | :both_speeds)
+    and rotator.keeps_up_until(observation.rotator, later)
+      == (stop is not :rotator_speed | :both_speeds)
+    and if stop is :mount_limit | :rotator_limit | :both_limits {
+      mount.is_within_until(observation.mount, @start.mount, later) == (stop == :rotator_limit)
+        and rotator.is_within_until(observation.rotator, @start.rotator, later)
+          == (stop == :mount_limit)
+    }
 }
 
 // Both axes are left within their limits, where their tracks had got to when tracking ended.
@@ -84,7 +94,7 @@ pub fn attempt(telescope: Telescope, observation: Observation, from: Pose, start
     ),
     tracked,
     stop: if tracked < observation.exposure() {
-      first_stop(telescope, observation, start)
+      stop_at(telescope, observation, start, tracked)
     } else {
       none
     },
@@ -95,10 +105,20 @@ pub fn attempt(telescope: Telescope, observation: Observation, from: Pose, start
   }
 }
 
-fn first_stop(telescope: Telescope, observation: Observation, start: Pose) -> Stop {
+// Returns why an exposure from `start` was cut short after the `tracked` time.
+fn stop_at(telescope: Telescope, observation: Observation, start: Pose, tracked: Elapsed) -> Stop {
   require telescope.allows(start)
 
-  mount = telescope.mount.tracking_time(observation.mount, start.mount)
-  rotator = telescope.rotator.tracking_time(observation.rotator, start.rotator)
-  if mount < rotator { :mount } else if rotator < mount { :rotator } else { :both }
+  // Speed comes before a limit that's met at the same time, since unwinding wouldn't help.
+  mount_lags = telescope.mount.time_within_speed(observation.mount) == tracked
+  rotator_lags = telescope.rotator.time_within_speed(observation.rotator) == tracked
+  if mount_lags and rotator_lags { return :both_speeds }
+  if mount_lags { return :mount_speed }
+  if rotator_lags { return :rotator_speed }
+
+  mount = telescope.mount.time_within_limits(observation.mount, start.mount)
+  rotator = telescope.rotator.time_within_limits(observation.rotator, start.rotator)
+  if mount < rotator { return :mount_limit }
+  if rotator < mount { return :rotator_limit }
+  :both_limits
 }

@@ -22,12 +22,12 @@ test "when one axis reaches its limit, the other stops too" {
     start: Pose { mount: 260, rotator: 40 },
     turning: 130,
     tracked: 25,
-    stop: :mount,
+    stop: :mount_limit,
     end: Pose { mount: 270, rotator: 50 },
   }
 }
 
 test "the limit that's reached first is the one that's named" {
-  expect attempt_along([260, 280], [195, 215]).stop == :rotator
-  expect attempt_along([260, 280], [190, 210]).stop == :both
+  expect attempt_along([260, 280], [195, 215]).stop == :rotator_limit
+  expect attempt_along([260, 280], [190, 210]).stop == :both_limits
 }

@@ -83,24 +83,47 @@ pub spec fn Axis.is_safe_until(self, track: Track, start: Angle, end: Elapsed) -
   @is_within_until(track, start, end) and @keeps_up_until(track, end)
 }
 
-// Whether every sample of the track is within the limits, and the axis keeps up all the way.
-pub spec fn Axis.can_finish(self, track: Track, start: Angle) -> Bool {
-  (every point in track.points { @low <= start + point.offset <= @high })
-    and @keeps_up_until(track, track.duration())
+spec fn Axis.allows_every_point(self, track: Track, start: Angle) -> Bool {
+  every point in track.points { @low <= start + point.offset <= @high }
 }
 
-// Returns how long the axis can follow the track from `start`, up to the whole exposure.
-pub fn Axis.tracking_time(self, track: Track, start: Angle) -> Elapsed {
+pub spec fn Axis.can_finish(self, track: Track, start: Angle) -> Bool {
+  @allows_every_point(track, start) and @keeps_up_until(track, track.duration())
+}
+
+// Returns the time of the point that begins the first step that's too fast, or else the whole
+// exposure.
+pub fn Axis.time_within_speed(self, track: Track) -> Elapsed {
+  claim any point in track.points { point.time == result }
+  claim every end: Elapsed {
+    if end <= track.duration() { @keeps_up_until(track, end) == (end <= result) }
+  }
+
+  for i in 1..track.points.size {
+    from = track.points[i - 1]
+    to = track.points[i]
+
+    // Both are in billionths of a degree, so that nothing is rounded.
+    step = (to.offset - from.offset).abs().units * 1000
+    reach = @speed.units * (to.time - from.time).units
+    if step > reach { return from.time }
+  }
+
+  track.duration()
+}
+
+// Returns how long the track stays within the limits from `start`, up to the whole exposure.
+pub fn Axis.time_within_limits(self, track: Track, start: Angle) -> Elapsed {
   require @allows(start)
   claim result <= track.duration()
-  claim (result == track.duration()) == @can_finish(track, start)
-  claim @is_safe_until(track, start, result)
+  claim (result == track.duration()) == @allows_every_point(track, start)
+  claim @is_within_until(track, start, result)
   claim every point in track.points {
     if point.time <= result { @low <= start + point.offset <= @high }
   }
 
   claim every end: Elapsed {
-    if result < end <= track.duration() { not @is_safe_until(track, start, end) }
+    if result < end <= track.duration() { not @is_within_until(track, start, end) }
   }
 
   for i in 1..track.points.size {
@@ -127,25 +150,25 @@ fn Axis.time_at_limit(self, start: Angle, from: Point, to: Point) -> Elapsed {
   from.time + Seconds.units((to.time - from.time).units * room.units / step.abs().units)
 }
 
-// Returns the longest that any start can follow the track, or none if its start is out of reach.
-pub fn Axis.longest_tracking_time(self, track: Track) -> Elapsed? {
+// Returns the longest that any start stays within the limits, or none if there's no start.
+pub fn Axis.longest_within_limits(self, track: Track) -> Elapsed? {
   claim every start: Angle {
     if @can_start_at(track, start) {
-      result is some(longest) and @tracking_time(track, start) <= longest
+      result is some(longest) and @time_within_limits(track, start) <= longest
     }
   }
 
   claim if result is some(longest) {
     any start: Angle {
-      @can_start_at(track, start) and @tracking_time(track, start) == longest
+      @can_start_at(track, start) and @time_within_limits(track, start) == longest
     }
   }
 
-  @starts(track).map(start => @tracking_time(track, start)).max()
+  @starts(track).map(start => @time_within_limits(track, start)).max()
 }
 
 pub spec fn Axis.lasts_from(self, track: Track, start: Angle, needed: Elapsed) -> Bool {
-  @can_start_at(track, start) and @tracking_time(track, start) >= needed
+  @can_start_at(track, start) and @time_within_limits(track, start) >= needed
 }
 
 // Whether `start` is nearer to `current` than `other` is, or is as near and no higher.
@@ -153,7 +176,7 @@ pub spec fn is_preferred(start: Angle, other: Angle, current: Angle) -> Bool {
   ((start - current).abs(), start) <= ((other - current).abs(), other)
 }
 
-// Of the starts that can follow the track for the `needed` time, returns the nearest to `current`.
+// Of the starts that are within the limits for the `needed` time, returns the nearest to `current`.
 pub fn Axis.nearest_start(self, track: Track, current: Angle, needed: Elapsed) -> Angle? {
   claim if result is some(nearest) { @lasts_from(track, nearest, needed) }
   claim every start: Angle {
@@ -163,7 +186,7 @@ pub fn Axis.nearest_start(self, track: Track, current: Angle, needed: Elapsed) -
   }
 
   @starts(track)
-    .filter(start => @tracking_time(track, start) >= needed)
+    .filter(start => @time_within_limits(track, start) >= needed)
     .min_by(start => (start - current).abs())
 }
 
@@ -189,7 +212,7 @@ pub spec fn is_on_track(track: Track, start: Angle, time: Elapsed, position: Ang
 // Returns where the axis is after following the track for a time. Between two samples, that's
 // rounded toward the earlier one.
 pub fn Axis.position_after(self, track: Track, start: Angle, time: Elapsed) -> Angle {
-  require @allows(start) and time <= @tracking_time(track, start)
+  require @allows(start) and time <= @time_within_limits(track, start)
   claim never panics
   claim @allows(result)
   claim is_on_track(track, start, time, result)

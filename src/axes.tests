@@ -3,34 +3,34 @@ import ./helpers { track_through }
 const mount = Axis { low: -270, high: 270, speed: 2 }
 
 test "a track within the limits lasts for the whole exposure" {
-  expect mount.tracking_time(track_through([250, 260, 280]), -110) == 200
-  expect mount.tracking_time(track_through([250]), 250) == 0
+  expect mount.time_within_limits(track_through([250, 260, 280]), -110) == 200
+  expect mount.time_within_limits(track_through([250]), 250) == 0
 }
 
 test "tracking stops between two samples, at either limit" {
-  expect mount.tracking_time(track_through([250, 260, 280]), 250) == 150
-  expect mount.tracking_time(track_through([100, 60]), -260) == 25
+  expect mount.time_within_limits(track_through([250, 260, 280]), 250) == 150
+  expect mount.time_within_limits(track_through([100, 60]), -260) == 25
 }
 
 test "the time is rounded down" {
-  expect mount.tracking_time(track_through([250, 280]), 250) == 66.666
-  expect mount.tracking_time(track_through([260, 270.000001]), 260) == 99.999
+  expect mount.time_within_limits(track_through([250, 280]), 250) == 66.666
+  expect mount.time_within_limits(track_through([260, 270.000001]), 260) == 99.999
 }
 
 test "an axis may touch a limit, and stand there" {
-  expect mount.tracking_time(track_through([260, 270, 270, 260]), 260) == 300
-  expect mount.tracking_time(track_through([260, 270, 270, 271]), 260) == 200
-  expect mount.tracking_time(track_through([270, 271]), 270) == 0
+  expect mount.time_within_limits(track_through([260, 270, 270, 260]), 260) == 300
+  expect mount.time_within_limits(track_through([260, 270, 270, 271]), 260) == 200
+  expect mount.time_within_limits(track_through([270, 271]), 270) == 0
 }
 
 test "a track that passes a limit and comes back is stopped" {
-  expect mount.tracking_time(track_through([260, 280, 260]), 260) == 50
+  expect mount.time_within_limits(track_through([260, 280, 260]), 260) == 50
 }
 
 test "the longest exposure and the widest step don't overflow" {
   var track = Track.new(0)
   track.add(1_000_000, 179.999999)
-  expect Axis { low: -3600, high: 179.999998, speed: 1 }.tracking_time(track, 0) == 999_999.994
+  expect Axis { low: -3600, high: 179.999998, speed: 1 }.time_within_limits(track, 0) == 999_999.994
 }
 
 test "a direction may be reached in no way, one way or several" {
@@ -42,7 +42,7 @@ test "a direction may be reached in no way, one way or several" {
 
 test "the nearest start is taken only if it lasts long enough" {
   track = track_through([250, 260, 280])
-  expect mount.longest_tracking_time(track) == 200
+  expect mount.longest_within_limits(track) == 200
   expect mount.nearest_start(track, 240, 150) == 250
   expect mount.nearest_start(track, 240, 150.001) == -110
   expect mount.nearest_start(track, 240, 200.001) is none

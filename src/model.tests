@@ -21,18 +21,22 @@ type Turns = Int where -2 <= it <= 2
 // The arcs are how far each limit is from half a turn, and where in between the axis is parked.
 data Axis { below: Arc, above: Arc, parked: Arc, speed: Speed }
 
+// How a step's time compares with what the slower axis needs for it.
+type Pace = enough | just_enough | just_short | arbitrary
+
 // `turns` only changes how the row's directions are written.
-data Step { gap: Gap, mount: Arc, rotator: Arc, turns: Turns }
+data Step { gap: Gap, pace: Pace, mount: Arc, rotator: Arc, turns: Turns }
 type Steps = List<Step> where it.size <= 5
 data Target { mount: Arc, rotator: Arc, steps: Steps }
 type Targets = List<Target> where 1 <= it.size <= 6
 
-pub data Night { mount: Axis, rotator: Axis, targets: Targets }
+// Unless a night is hurried, every step has enough time, so that its tracks go on to meet limits.
+pub data Night { mount: Axis, rotator: Axis, targets: Targets, is_hurried: Bool }
 
 pub data Pose { mount: Int, rotator: Int }
 
-// `limit` is none if the exposure finishes.
-pub data Way { start: Pose, tracked: Int, limit: Text?, end: Pose }
+// `reason` is none if the exposure finishes.
+pub data Way { start: Pose, tracked: Int, reason: Text?, end: Pose }
 
 // Returns the last number from `low` to `high` that passes, given that `low` does and that none
 // does after one that doesn't.
@@ -75,11 +79,38 @@ fn Target.first(self) -> Pose {
   Pose { mount: turn / 2 + @mount.size(), rotator: turn / 2 + @rotator.size() }
 }
 
-fn Target.exposure(self) -> Int { @steps.sum(step => Int(step.gap)) }
+fn Night.gap(self, step: Step) -> Int {
+  needed = max(@mount.turning(step.mount.size()), @rotator.turning(step.rotator.size()))
+  pace: Pace = if @is_hurried { step.pace } else { :enough }
+  match pace {
+    :enough => max(needed, step.gap)
+    :just_enough => max(needed, 1)
+    :just_short => max(needed - 1, 1)
+    :arbitrary => step.gap
+  }
+}
+
+fn Night.exposure(self, target: Target) -> Int { target.steps.sum(step => @gap(step)) }
 
 fn Night.follow(self, target: Target, start: Pose) -> Way {
   var end = start, tracked = 0
-  for Step { gap, mount, rotator, .. } in target.steps {
+  for step in target.steps {
+    Step { mount, rotator, .. } = step
+    gap = @gap(step)
+    too_fast: Text? = match (
+      @mount.turning(mount.size()) > gap,
+      @rotator.turning(rotator.size()) > gap,
+    ) {
+      (true, true) => "both axes"
+      (true, false) => "the mount"
+      (false, true) => "the rotator"
+      (false, false) => none
+    }
+
+    if too_fast is some(axes) {
+      return Way { start, tracked, reason: "too fast for {axes}", end }
+    }
+
     mount_time = last_passing(0, gap, time => @mount.holds(end.mount, mount, gap, time))
     rotator_time = last_passing(0, gap, time => @rotator.holds(end.rotator, rotator, gap, time))
     time = min(mount_time, rotator_time)
@@ -93,11 +124,11 @@ fn Night.follow(self, target: Target, start: Pose) -> Way {
         (false, _) => "the rotator's limit"
       }
 
-      return Way { start, tracked, limit, end }
+      return Way { start, tracked, reason: "at {limit}", end }
     }
   }
 
-  Way { start, tracked, limit: none, end }
+  Way { start, tracked, reason: none, end }
 }
 
 // Lists every way to start, with the nearest first, and then the lowest.
@@ -167,7 +198,7 @@ pub fn Night.list_file(self) -> Text {
     var time = 0, pose = target.first()
     list.add(row(target_name(i), time, pose, 0))
     for step in target.steps {
-      time += step.gap
+      time += @gap(step)
       pose.mount += step.mount.size()
       pose.rotator += step.rotator.size()
       list.add(row(target_name(i), time, pose, step.turns))
@@ -189,7 +220,7 @@ data Run {
 
 // Observes in the chosen way, and returns what the report should say of it.
 fn Run.observe(edit self, night: Night, chosen: Way?) -> Text {
-  Way { start, tracked, limit, end } = chosen else {
+  Way { start, tracked, reason, end } = chosen else {
     @out_of_reach += 1
     return "- - - out of reach"
   }
@@ -202,9 +233,9 @@ fn Run.observe(edit self, night: Night, chosen: Way?) -> Text {
   @tracked += tracked
   @turning += turning
   cells = "{degrees(start.mount)}° {degrees(start.rotator)}° {seconds(turning)} s"
-  if limit is some(name) {
+  if reason is some(why) {
     @interrupted += 1
-    "{cells} stops after {seconds(tracked)} s, at {name}"
+    "{cells} stops after {seconds(tracked)} s, {why}"
   } else {
     @finished += 1
     "{cells} finishes"
@@ -220,11 +251,11 @@ pub fn Night.report_lines(self) -> List<Text> {
     by_new = newer.observe(self, longest)
     is_avoided = by_old.contains("stops") and by_new.contains("finishes")
     if is_avoided { avoided += 1 }
-    lines.push("{i + 1} {target_name(i)} {seconds(@targets[i].exposure())} s old {by_old}")
+    lines.push("{i + 1} {target_name(i)} {seconds(@exposure(@targets[i]))} s old {by_old}")
     lines.push("new {by_new}{if is_avoided { " (interruption avoided)" } else { "" }}")
   }
 
-  asked = @targets.sum(target => target.exposure())
+  asked = @targets.sum(target => @exposure(target))
   lines + [
     "",
     "Old rule New rule",

@@ -1,3 +1,4 @@
+import ./axes { Speed }
 import ./helpers { observation_of, telescope }
 import ./inputs
 import ./model as exact
@@ -25,18 +26,24 @@ test "an impossible answer from the C function is refused" {
 }
 
 // The model tries every pair of starts, and moves the telescope a second at a time. Directions and
-// limits are hours on a clock face and samples are a minute apart, so it needs no division: its
-// positions are in half degrees, which are minutes on that face.
+// limits are hours on a clock face and samples are a minute apart, so tracking needs no division:
+// its positions are in half degrees, which are minutes on that face.
 type Hour = Int where 0 <= it <= 11
 type Reach = Int where 1 <= it <= 13
 type Step = Int where -5 <= it <= 5
+type Slowness = Int where 0 <= it <= 4
 
-data ModelAxis { below: Reach, above: Reach }
+data ModelAxis { below: Reach, above: Reach, slowness: Slowness }
 data ModelTarget { mount: Hour, rotator: Hour, steps: List<(Step, Step)> }
 data ModelAttempt { start: (Int, Int), seconds: Int, is_finished: Bool, end: (Int, Int) }
 data Model { mount: ModelAxis, rotator: ModelAxis }
 
 fn ModelAxis.has(self, position: Int) -> Bool { -60 * @below <= position <= 60 * @above }
+
+// In half degrees a second. With no slowness, an axis just keeps up with the largest step.
+fn ModelAxis.speed(self) -> Int { 5 - @slowness }
+
+fn ModelAxis.turning(self, distance: Int) -> Int { (1000 * distance.abs()).ceil_div(@speed()) }
 
 fn Model.has(self, pose: (Int, Int)) -> Bool { @mount.has(pose.0) and @rotator.has(pose.1) }
 
@@ -45,7 +52,9 @@ fn Model.follow(self, target: ModelTarget, start: (Int, Int)) -> ModelAttempt {
   for (mount_step, rotator_step) in target.steps {
     for _ in 0..60 {
       next = (end.0 + mount_step, end.1 + rotator_step)
-      if not @has(next) {
+      if not @has(next)
+          or mount_step.abs() > @mount.speed()
+          or rotator_step.abs() > @rotator.speed() {
         return ModelAttempt { start, seconds, is_finished: false, end }
       }
 
@@ -71,7 +80,11 @@ fn Model.ways(self, target: ModelTarget, from: (Int, Int)) -> List<ModelAttempt>
 }
 
 fn ModelAxis.real(self) -> Axis {
-  Axis { low: Angle(-30 * @below), high: Angle(30 * @above), speed: 1 }
+  Axis {
+    low: Angle(-30 * @below),
+    high: Angle(30 * @above),
+    speed: Speed.units(500_000 * @speed()),
+  }
 }
 
 fn ModelTarget.real(self) -> Observation {
@@ -91,24 +104,32 @@ fn pose_of(halves: (Int, Int)) -> Pose {
 }
 
 // Compares an attempt with the model's, and moves the model's telescope to where it ends.
-fn expect_same(actual: Attempt?, expected: ModelAttempt?, edit pose: (Int, Int)) {
+fn Model.expect_same(self, actual: Attempt?, expected: ModelAttempt?, edit pose: (Int, Int)) {
   expect (actual is none) == (expected is none)
   (some(real), some(way)) = (actual, expected) else return
   expect real.start == pose_of(way.start) and real.end == pose_of(way.end)
   expect real.tracked.units == 1000 * way.seconds and (real.stop is none) == way.is_finished
-  expect real.turning.units == 500 * max((way.start.0 - pose.0).abs(), (way.start.1 - pose.1).abs())
+  expect real.turning.units
+    == max(@mount.turning(way.start.0 - pose.0), @rotator.turning(way.start.1 - pose.1))
   pose = way.end
 }
 
-test "a night agrees with a model" (model: Model, targets: List<ModelTarget>) {
+test "a night agrees with a model" (drawn: Model, targets: List<ModelTarget>) {
+  // Slow axes end many tracks before they meet a limit, so each night is tried at full speed too.
+  var model = drawn
+  if each(false, true) {
+    model.mount.slowness = 0
+    model.rotator.slowness = 0
+  }
+
   real = Telescope { mount: model.mount.real(), rotator: model.rotator.real() }
   comparisons = compare(real, pose_of((0, 0)), targets.map(target => target.real()))
   var old_pose = (0, 0), new_pose = (0, 0)
   for i, target in targets {
     nearest = model.ways(target, old_pose).first()
     longest = model.ways(target, new_pose).min_by(way => (not way.is_finished, -way.seconds))
-    expect_same(comparisons[i].by_old, nearest, edit old_pose)
-    expect_same(comparisons[i].by_new, longest, edit new_pose)
+    model.expect_same(comparisons[i].by_old, nearest, edit old_pose)
+    model.expect_same(comparisons[i].by_new, longest, edit new_pose)
   }
 }
 
@@ -121,7 +142,7 @@ fn as_way(outcome: Attempt?) -> exact.Way? {
   exact.Way {
     start: in_millionths(start),
     tracked: tracked.units,
-    limit: stop.map(stopped => "{stopped.limit}"),
+    reason: stop.map(stopped => "{stopped.reason}"),
     end: in_millionths(end),
   }
 }

@@ -25,7 +25,7 @@ fn cells(rule: Str, attempt: Attempt?, remark: Str) -> List<Text> {
   Attempt { start, turning, tracked, stop, .. } =
     attempt else return [rule, "-", "-", "-", "out of reach"]
   outcome = match stop {
-    some(stopped) => "stops after {seconds(tracked)}, at {stopped.limit}"
+    some(stopped) => "stops after {seconds(tracked)}, {stopped.reason}"
     none => "finishes{remark}"
   }
 

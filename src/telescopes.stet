@@ -57,6 +57,11 @@ pub spec fn Telescope.can_turn_in(self, from: Pose, to: Pose, milliseconds: Int)
     and @rotator.can_turn_in(from.rotator, to.rotator, milliseconds)
 }
 
+// Returns how long both axes can keep up with their tracks, which is the same from every start.
+fn Telescope.time_within_speeds(self, observation: Observation) -> Elapsed {
+  min(@mount.time_within_speed(observation.mount), @rotator.time_within_speed(observation.rotator))
+}
+
 // Returns how long it is until either axis has to stop, or the whole exposure if neither does.
 pub fn Telescope.tracking_time(self, observation: Observation, start: Pose) -> Elapsed {
   require @allows(start)
@@ -67,10 +72,11 @@ pub fn Telescope.tracking_time(self, observation: Observation, start: Pose) -> E
     if result < end <= observation.exposure() { not @is_safe_until(observation, start, end) }
   }
 
-  min(
-    @mount.tracking_time(observation.mount, start.mount),
-    @rotator.tracking_time(observation.rotator, start.rotator),
+  within_limits = min(
+    @mount.time_within_limits(observation.mount, start.mount),
+    @rotator.time_within_limits(observation.rotator, start.rotator),
   )
+  min(within_limits, @time_within_speeds(observation))
 }
 
 // Returns where to start an observation, or none if the target is out of either axis's reach.
@@ -103,11 +109,13 @@ pub fn Telescope.choose(self, observation: Observation, current: Pose) -> Pose? 
     }
   }
 
-  // Tracking ends when either axis stops, so the other needn't go the long way to last longer.
-  needed = min(
-    try @mount.longest_tracking_time(observation.mount),
-    try @rotator.longest_tracking_time(observation.rotator),
+  // Tracking ends when either axis meets a limit or can't keep up, so neither need go the long way
+  // to last longer than that.
+  within_limits = min(
+    try @mount.longest_within_limits(observation.mount),
+    try @rotator.longest_within_limits(observation.rotator),
   )
+  needed = min(within_limits, @time_within_speeds(observation))
   mount = @mount.nearest_start(observation.mount, current.mount, needed)
     else panic("the mount's longest start lasts long enough")
   rotator = @rotator.nearest_start(observation.rotator, current.rotator, needed)
