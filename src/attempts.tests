@@ -31,3 +31,29 @@ test "the limit that's reached first is the one that's named" {
   expect attempt_along([260, 280], [195, 215]).stop == :rotator_limit
   expect attempt_along([260, 280], [190, 210]).stop == :both_limits
 }
+
+// Starts at 270°, the mount's limit, less `room`. The steps take 1 s each.
+fn attempt_near_limit(room: Angle, steps: [(Angle, Angle)]) -> Attempt {
+  start = Pose { mount: 270 - room, rotator: 0 }
+  var observation = observation_of([start.mount], [start.rotator]), pose = start
+  for (mount, rotator) in steps {
+    pose = Pose { mount: pose.mount + mount, rotator: pose.rotator + rotator }
+    observation = observation.extended(observation.exposure() + 1, pose.mount, pose.rotator)
+  }
+
+  attempt(telescope, observation, start, start)
+}
+
+test "a limit is named only if it ends tracking at least a millisecond before speed does" {
+  sooner = attempt_near_limit(0.999999, [(1, 0), (0, 5)])
+  expect sooner.tracked == 0.999 and sooner.stop == :mount_limit
+
+  // The limit is touched at the row, met within a millisecond of it, or met later in its step.
+  tied = attempt_near_limit(each(1, 1.0005, 1.5), [(1, 0), (1, 5)])
+  expect tied.tracked == 1 and tied.stop == :rotator_speed
+}
+
+test "a step that's too fast isn't begun, even if it leads past that axis's limit" {
+  Attempt { tracked, stop, end, .. } = attempt_near_limit(3, [(1, 4), (3, 1)])
+  expect tracked == 1 and stop == :mount_speed and end == Pose { mount: 268, rotator: 4 }
+}

@@ -33,6 +33,21 @@ test "the longest exposure and the widest step don't overflow" {
   expect Axis { low: -3600, high: 179.999998, speed: 1 }.time_within_limits(track, 0) == 999_999.994
 }
 
+test "speed is compared exactly, at the extremes of speed and time" {
+  way = each(1, -1)
+  var slow = Track.new(0), quick = Track.new(0)
+  slow.add(0.001, Angle.units(way))
+  slow.add(0.002, Angle.units(3 * way))
+  expect Axis { ..mount, speed: 0.001 }.time_within_speed(slow) == 0.001
+  expect Axis { ..mount, speed: 0.001999 }.time_within_speed(slow) == 0.001
+  expect Axis { ..mount, speed: 0.002 }.time_within_speed(slow) == 0.002
+
+  quick.add(999_999.5, Angle.units(179_999_999 * way))
+  quick.add(1_000_000, 0)
+  expect Axis { ..mount, speed: 360 }.time_within_speed(quick) == 1_000_000
+  expect Axis { ..mount, speed: 359.999997 }.time_within_speed(quick) == 999_999.5
+}
+
 test "a direction may be reached in no way, one way or several" {
   expect mount.starts(Track.new(0)) == [0]
   expect mount.starts(Track.new(each(90, -270, 3330))) == [-270, 90]

@@ -16,6 +16,14 @@ awk 'BEGIN {
 expect_text "stops after 70000 s, at the mount's limit"
 expect_text "stops after 430000 s, at the mount's limit"
 
+# The longest exposure again, with nothing wrong until its very last step.
+awk 'BEGIN {
+  print "target,seconds,azimuth,rotator"
+  for (t = 0; t < 1000000; t++) printf "Long,%d,%d,0\n", t, t % 2 * 2
+  print "Long,1000000,4.000001,0"
+}' | "$PROGRAM" "$telescope" > report
+expect_text "stops after 999999 s, too fast for the mount"
+
 # In each pair, the first target can only be reached at 80°. From there, the old rule goes to 250°
 # and stops at 270°, and the new one goes to -110° and ends at -80°. That's 10 s more to get there,
 # and 15 s less to get back, which is done one time fewer.
