@@ -80,7 +80,7 @@ These hold for every telescope and every list.
 - Each chosen position is within its limits, and is the requested direction plus a whole number of turns. A target is skipped only if there's no such position.
 - In every millisecond of the tracking time that's given, both axes are within their limits, and neither has to turn faster than its speed.
 - If that time is less than the exposure, the track is called too fast for just the axes that couldn't keep up for a millisecond more. If both could, the axes whose limits are named, and no others, would by then be past a limit.
-- The telescope is left within its limits, and where its tracks had got to when tracking ended. Between two samples, that's rounded toward the earlier one, by less than a millionth of a degree.
+- The telescope is left within its limits, and where its tracks had got to when tracking ended. Between two samples, that's rounded toward the earlier one, by less than a millionth of a degree. Each axis could have turned there from its start in the tracking time.
 - The turning time is the fewest milliseconds in which both axes can get to the start, from where that same rule left them, or from where they were parked.
 - Each old choice is what the C function answered when it was given that axis's limits, the requested direction, and where the old rule left the axis.
 

@@ -55,9 +55,11 @@ spec fn Attempt.has_true_stop(self, telescope: Telescope, observation: Observati
     }
 }
 
-// Both axes are left within their limits, where their tracks had got to when tracking ended.
+// Both axes are left within their limits, where their tracks had got to when tracking ended. That's
+// somewhere that they could have turned to in the time.
 spec fn Attempt.has_true_end(self, telescope: Telescope, observation: Observation) -> Bool {
   telescope.allows(@end)
+    and telescope.can_turn_in(@start, @end, @tracked.units)
     and is_on_track(observation.mount, @start.mount, @tracked, @end.mount)
     and is_on_track(observation.rotator, @start.rotator, @tracked, @end.rotator)
 }

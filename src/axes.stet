@@ -216,12 +216,17 @@ pub fn Axis.position_after(self, track: Track, start: Angle, time: Elapsed) -> A
   claim never panics
   claim @allows(result)
   claim is_on_track(track, start, time, result)
+  claim if @keeps_up_until(track, time) { @can_turn_in(start, result, time.units) }
 
   for i in 1..track.points.size {
     invariant track.points[i - 1].time <= time
+    invariant if @keeps_up_until(track, time) {
+      track.points[i - 1].offset.units.abs() * 1000 <= @speed.units * track.points[i - 1].time.units
+    }
 
     from = track.points[i - 1]
     to = track.points[i]
+    prove if @keeps_up_until(track, time) and from.time < time { @keeps_up_at(from, to, from.time) }
     if time < to.time {
       prove is_smooth(from, to) and @low <= start + from.offset <= @high
       turned =
@@ -231,11 +236,25 @@ pub fn Axis.position_after(self, track: Track, start: Angle, time: Elapsed) -> A
       // is.
       prove @is_within_at(start, from, to, time)
       prove @low <= start + from.offset + Degrees.units(turned) <= @high
+      proof part_of_step(
+        @speed.units,
+        (to.offset - from.offset).units,
+        (to.time - from.time).units,
+        (time - from.time).units,
+      )
       return start + from.offset + Degrees.units(turned)
     }
   }
 
   start + track.last().offset
+}
+
+// If a step is within a speed, so is any part of it.
+proof fn part_of_step(speed: Int, step: Int, span: Int, time: Int) {
+  require span > 0 and time >= 0
+  claim if step.abs() * 1000 <= speed * span { (step * time / span).abs() * 1000 <= speed * time }
+
+  prove (step * time / span).abs() * span <= step.abs() * time
 }
 
 // Whether the axis can get from one position to another in a number of milliseconds.
