@@ -220,6 +220,8 @@ pub fn Axis.position_after(self, track: Track, start: Angle, time: Elapsed) -> A
 
   for i in 1..track.points.size {
     invariant track.points[i - 1].time <= time
+
+    // If the axis keeps up, it has turned no further so far than its speed allows.
     invariant if @keeps_up_until(track, time) {
       track.points[i - 1].offset.units.abs() * 1000 <= @speed.units * track.points[i - 1].time.units
     }
