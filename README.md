@@ -57,7 +57,9 @@ M81,900,1.33,183.15
 M81,1800,359.10,177.86
 ```
 
-Between two rows, each axis is taken to turn steadily, by the shorter way. So sample closely near the zenith, where real tracks curve sharply, and set the limits a little inside the real ones. A step of exactly 180° could be either way, and is refused.
+Between two rows, each axis is taken to turn steadily, by the shorter way, however large the step. The rows have to be close enough for that to be true: a step from 100° to 290° is read as 170° down. So sample closely near the zenith, where real tracks curve sharply, and set the limits a little inside the real ones. Only a step of exactly 180° is refused, since it could be either way.
+
+The list needs no final line break. **One that's cut short can't be told from a whole one,** even if the cut is inside its last number, so check that whatever wrote it finished.
 
 Angles are in degrees, from -3600 to 3600, and speeds are from 0.001 to 360. Both have at most six decimal places. Times have at most three, and go up to a million seconds. Anything else is refused, and never rounded. Write the list's numbers out in full, since one such as 1.9218e+02 is refused too.
 
@@ -91,7 +93,7 @@ These hold for every telescope and every list.
 The proofs begin at the numbers that the CSV and JSON libraries decode, and end at the numbers that go into the report. They take each axis to turn steadily between rows. The new rule's choosing, and working out what comes of a start, are proved never to panic. The other proofs say nothing of a run that panics.
 
 ## What's checked at run time, or only tested
-Nothing is proved about the C, which runs in a sandbox. Each of its answers is checked at run time to face the target and to be within the limits, and it may only have no answer if there's no such position. It's proved that the comparison is refused just when an answer is wrong in one of those ways.
+Nothing is proved about the C, which runs in a sandbox. Each of its answers is checked at run time to face the target and to be within the limits, and it may only have no answer if there's no such position. It's proved that the comparison is refused just when an answer is wrong in one of those ways. Any other answer is taken as the old choice, with no check at run time that it's the shorter turn.
 
 These are only tested:
 - That the C function takes the shorter turn.
