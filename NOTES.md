@@ -10,15 +10,22 @@ There are none.
 4. If none can, I'm told how long tracking can last, and no other choice would last longer.
 5. The telescope never goes the long way round for nothing, such as to avoid a limit that tracking would never reach.
 6. A track that crosses 0° or 360° is followed smoothly, and one that could mean either way round is refused.
-7. The comparison is fair: the old choices come from the C function, each rule carries on from where it left the telescope, and both are judged in the same way.
+7. The comparison is fair: the old choices come from the C function, each rule carries on from where it left the telescope, and all are judged in the same way.
+8. The plan never gives up tracking for anything: it points where I asked, stays within the limits and speeds, and tracks each target for just as long as the new rule does.
+9. No other choice of starts that tracks as long has fewer sequence breaks than the plan, or as few and less turning.
+10. The plan never goes the long way round for nothing. If the new rule's night is as good, the plan's choices are the same as its.
 
 ## Other rules
 - The old rule is the shorter of the turns that end within the limits, so it can only be caught out while tracking.
 - An interrupted exposure is given up, and the rest of it is lost. The telescope goes to the next target from where both axes stopped.
-- The choice considers one exposure at a time, though another might save turning later in the night.
-- Any gain in tracking time, even a millisecond, is worth the long way round. Both rules turn to a target even if they can track it for 0 s.
+- The new rule considers one exposure at a time, though another start might save turning later in the night. Only the plan, which `--plan` adds, looks ahead.
+- Any gain in tracking time, even a millisecond, is worth the long way round. Every rule turns to a target even if it can track it for 0 s.
 - Turning doesn't shift a track's times. A track is the same whenever the telescope gets to its start.
-- If two choices are equally good and equally near, both rules take the lower position.
+- If two choices are equally good and equally near, every rule takes the lower position.
+- An observation has a sequence break if it has exactly the same target name as the one before, and either axis turns more than 180° to its start. Those that are out of reach are passed over, and interrupted ones count.
+- The plan puts tracking first, then the fewest sequence breaks, and then the least turning, with no turn back to park. Of two equal plans, it takes the one that's nearer where they first differ, judging by the mount before the rotator.
+- Names are compared as they're read, without the spaces around them, and capitals matter. So "M42" and "m42" aren't one sequence.
+- The plan adds up turning times as the report shows them, each rounded up to a millisecond. Saving one millisecond is reason enough for another start.
 - An observation may have just one row. It's a pointing with no exposure, and counts as finished.
 - A list with no observations is refused, and so is a target with no name.
 - Other columns in the list are ignored, even if their names repeat. A needed column that's given twice is refused.
