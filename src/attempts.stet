@@ -89,11 +89,7 @@ pub fn attempt(telescope: Telescope, observation: Observation, from: Pose, start
   tracked = telescope.tracking_time(observation, start)
   Attempt {
     start,
-    // The two axes turn at the same time.
-    turning: max(
-      mount.turning_time(from.mount, start.mount),
-      rotator.turning_time(from.rotator, start.rotator),
-    ),
+    turning: telescope.turning_time(from, start),
     tracked,
     stop: if tracked < observation.exposure() {
       stop_at(telescope, observation, start, tracked)

@@ -171,6 +171,11 @@ pub spec fn Axis.lasts_from(self, track: Track, start: Angle, needed: Elapsed) -
   @can_start_at(track, start) and @time_within_limits(track, start) >= needed
 }
 
+// Returns the starts that are within the limits for the `needed` time, lowest first.
+pub fn Axis.lasting_starts(self, track: Track, needed: Elapsed) -> List<Angle> {
+  @starts(track).filter(start => @time_within_limits(track, start) >= needed)
+}
+
 // Whether `start` is nearer to `current` than `other` is, or is as near and no higher.
 pub spec fn is_preferred(start: Angle, other: Angle, current: Angle) -> Bool {
   ((start - current).abs(), start) <= ((other - current).abs(), other)
@@ -185,9 +190,7 @@ pub fn Axis.nearest_start(self, track: Track, current: Angle, needed: Elapsed) -
     }
   }
 
-  @starts(track)
-    .filter(start => @time_within_limits(track, start) >= needed)
-    .min_by(start => (start - current).abs())
+  @lasting_starts(track, needed).min_by(start => (start - current).abs())
 }
 
 // Whether `position` is less than a millionth of a degree from where the axis should be at a time

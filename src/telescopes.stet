@@ -1,7 +1,7 @@
 // The new rule, which chooses a start for both axes by looking at the whole exposure.
 import ./angles { Angle }
 import ./axes { Axis, is_preferred }
-import ./tracks { Elapsed, Track }
+import ./tracks { Elapsed, Seconds, Track }
 
 pub data Telescope { mount: Axis, rotator: Axis }
 
@@ -57,6 +57,11 @@ pub spec fn Telescope.can_turn_in(self, from: Pose, to: Pose, milliseconds: Int)
     and @rotator.can_turn_in(from.rotator, to.rotator, milliseconds)
 }
 
+// The two axes turn at the same time.
+pub fn Telescope.turning_time(self, from: Pose, to: Pose) -> Seconds {
+  max(@mount.turning_time(from.mount, to.mount), @rotator.turning_time(from.rotator, to.rotator))
+}
+
 // Returns how long both axes can keep up with their tracks, which is the same from every start.
 fn Telescope.time_within_speeds(self, observation: Observation) -> Elapsed {
   min(@mount.time_within_speed(observation.mount), @rotator.time_within_speed(observation.rotator))
@@ -75,6 +80,15 @@ pub fn Telescope.tracking_time(self, observation: Observation, start: Pose) -> E
   within_limits = min(
     @mount.time_within_limits(observation.mount, start.mount),
     @rotator.time_within_limits(observation.rotator, start.rotator),
+  )
+  min(within_limits, @time_within_speeds(observation))
+}
+
+// Returns the longest that any start lasts, or none if the target is out of either axis's reach.
+fn Telescope.longest_tracking_time(self, observation: Observation) -> Elapsed? {
+  within_limits = min(
+    try @mount.longest_within_limits(observation.mount),
+    try @rotator.longest_within_limits(observation.rotator),
   )
   min(within_limits, @time_within_speeds(observation))
 }
@@ -111,14 +125,31 @@ pub fn Telescope.choose(self, observation: Observation, current: Pose) -> Pose? 
 
   // Tracking ends when either axis meets a limit or can't keep up, so neither need go the long way
   // to last longer than that.
-  within_limits = min(
-    try @mount.longest_within_limits(observation.mount),
-    try @rotator.longest_within_limits(observation.rotator),
-  )
-  needed = min(within_limits, @time_within_speeds(observation))
+  needed = try @longest_tracking_time(observation)
   mount = @mount.nearest_start(observation.mount, current.mount, needed)
     else panic("the mount's longest start lasts long enough")
   rotator = @rotator.nearest_start(observation.rotator, current.rotator, needed)
     else panic("the rotator's longest start lasts long enough")
   Pose { mount, rotator }
+}
+
+// Where tracking starts, and where it leaves the telescope.
+pub data Course { start: Pose, end: Pose }
+
+// Returns the course from each start that lasts as long as any can. There's none if the target is
+// out of reach.
+pub fn Telescope.longest_courses(self, observation: Observation) -> List<Course> {
+  needed = @longest_tracking_time(observation) else return []
+
+  // A track may be long, so it's followed once for each start of an axis, and not for each pair.
+  mounts = starts_and_ends(@mount, observation.mount, needed)
+  rotators = starts_and_ends(@rotator, observation.rotator, needed)
+  mounts.flat_map(mount => rotators.map(rotator => Course {
+    start: Pose { mount: mount.0, rotator: rotator.0 },
+    end: Pose { mount: mount.1, rotator: rotator.1 },
+  }))
+}
+
+fn starts_and_ends(axis: Axis, track: Track, time: Elapsed) -> List<(Angle, Angle)> {
+  axis.lasting_starts(track, time).map(start => (start, axis.position_after(track, start, time)))
 }
