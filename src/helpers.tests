@@ -18,3 +18,7 @@ pub fn track_through(directions: [Angle]) -> Track {
 pub fn observation_of(mount: [Angle], rotator: [Angle]) -> Observation {
   Observation { target: "Vega", mount: track_through(mount), rotator: track_through(rotator) }
 }
+
+pub fn frame(target: Str, mount: [Angle], rotator: [Angle]) -> Observation {
+  Observation { ..observation_of(mount, rotator), target }
+}

@@ -1,12 +1,8 @@
 import ./angles { Angle }
 import ./attempts { attempt }
-import ./helpers { observation_of, telescope }
+import ./helpers { frame, telescope }
 
 const parked = Pose { mount: -200, rotator: 0 }
-
-fn frame(target: Str, mount: [Angle], rotator: [Angle]) -> Observation {
-  Observation { ..observation_of(mount, rotator), target }
-}
 
 // Starts each observation at its first directions as they're written, or skips it if they're past
 // a limit.
