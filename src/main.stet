@@ -1,4 +1,4 @@
-// which-way TELESCOPE [NIGHT]
+// which-way [--plan] TELESCOPE [NIGHT]
 //
 // Reads the two files, compares the rules over the night, and prints the report.
 import cli
@@ -6,12 +6,14 @@ import io
 import system
 import ./inputs
 import ./nights
+import ./plans
 import ./reports
 
 // Chooses which way to turn a telescope, and compares that with taking the shortest turn.
 data Options {
   telescope: cli.File,  // JSON with each axis's low, high, speed and parked position
   night: cli.File?,     // CSV with target, seconds, azimuth and rotator (default: standard input)
+  plan: Bool,           // also plan the whole night, and show each rule's sequence breaks
 }
 
 Options is cli.Cli { telescope as "TELESCOPE", night as "NIGHT" }
@@ -53,7 +55,13 @@ fn run(options: Options) {
     }
   }
 
-  io.with_stdout(print => print(reports.report(comparisons))) catch e {
+  planned = if options.plan {
+    plans.compare_plan(telescope, parked, night, comparisons)
+  } else {
+    none
+  }
+
+  io.with_stdout(print => print(reports.report(comparisons, planned))) catch e {
     fail Failure { cause: :output, message: "the report is incomplete: {e}" }
   }
 }

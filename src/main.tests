@@ -7,6 +7,7 @@ import ./old_rule { OldRule }
 const demo_telescope: Str = embed "../demo/telescope.json"
 const demo_night: Str = embed "../demo/night.csv"
 const demo_report: Str = embed "../demo/report.txt"
+const demo_plan: Str = embed "../demo/plan.txt"
 
 fn with_tool(scene: fn()) {
   files = [("telescope", demo_telescope), ("night", demo_night)]
@@ -21,6 +22,13 @@ test "the list is read from a file or from standard input" with scenarios {
   with_tool(() => {
     expect run_command("telescope night") == CommandResult { stdout: demo_report }
     expect run_command("telescope", input: demo_night) == CommandResult { stdout: demo_report }
+  })
+}
+
+test "--plan may come before, between or after the files" with scenarios {
+  arguments = each("--plan telescope night", "telescope --plan night", "telescope night --plan")
+  with_tool(() => {
+    expect run_command(arguments) == CommandResult { stdout: demo_plan }
   })
 }
 

@@ -2,7 +2,8 @@
 // that the rest of it can cost after each start. Then it goes forward, and takes the best in turn.
 import ./angles { Angle, Degrees }
 import ./attempts { Attempt, attempt }
-import ./sequences { Standing, is_long_turn }
+import ./nights { Comparison }
+import ./sequences { Standing, find_breaks, is_long_turn }
 import ./telescopes { Observation, Pose, Telescope }
 import ./tracks { Seconds }
 
@@ -77,4 +78,28 @@ pub fn plan(telescope: Telescope, parked: Pose, night: [Observation]) -> List<At
   }
 
   outcomes
+}
+
+// What the plan adds to a night's comparison. Each list has an item for each observation.
+pub data Planned {
+  by_plan: List<Attempt?>,
+  old_breaks: List<Bool>,
+  new_breaks: List<Bool>,
+  plan_breaks: List<Bool>,
+}
+
+// Plans a night that the other two rules were compared on, and finds each rule's sequence breaks.
+pub fn compare_plan(
+  telescope: Telescope,
+  parked: Pose,
+  night: [Observation],
+  comparisons: [Comparison],
+) -> Planned {
+  by_plan = plan(telescope, parked, night)
+  Planned {
+    old_breaks: find_breaks(parked, night, comparisons.map(both => both.by_old)),
+    new_breaks: find_breaks(parked, night, comparisons.map(both => both.by_new)),
+    plan_breaks: find_breaks(parked, night, by_plan),
+    by_plan,
+  }
 }

@@ -1,4 +1,4 @@
-// Adds up a night's comparison: each rule's totals, and the two figures that compare them.
+// Adds up a night's comparison: each rule's totals, and the figures that compare them.
 import ./attempts { Attempt }
 import ./nights { Comparison }
 import ./tracks { Seconds }
@@ -63,6 +63,14 @@ pub fn summarize(night: [Comparison]) -> Summary {
     avoided: night.count(comparison => comparison.is_interruption_avoided()),
     extra_turning: by_new.turning - by_old.turning,
   }
+}
+
+pub fn add_up_plan(night: [Comparison], by_plan: [Attempt?]) -> Totals {
+  require by_plan.size == night.size
+
+  var totals = Totals {}
+  for i, comparison in night { totals.add(comparison.exposure, by_plan[i]) }
+  totals
 }
 
 fn Totals.add(edit self, exposure: Seconds, attempt: Attempt?) {

@@ -16,6 +16,8 @@ expect_exit() {
 
 "$PROGRAM" "$demo/telescope.json" "$demo/night.csv" > report
 diff "$demo/report.txt" report
+"$PROGRAM" "$demo/telescope.json" "$demo/night.csv" --plan > report
+diff "$demo/plan.txt" report
 
 expect_exit 2 "$PROGRAM" "$demo/telescope.json" missing
 if [ -w /dev/full ]; then
