@@ -534,11 +534,13 @@ test "a turn of exactly 180° isn't a break, and a millionth of a degree more is
 }
 
 test "the whole report agrees with a model" (night: model.Night) with scenarios {
+  has_plan = each(false, true)
+  arguments = if has_plan { "generated --plan" } else { "generated" }
   with_tool(() => {
     write_file("generated", night.telescope_file())
-    CommandResult { exit_code, stdout, stderr } = run_command("generated", input: night.list_file())
+    CommandResult { exit_code, stdout, stderr } = run_command(arguments, input: night.list_file())
     expect exit_code == 0 and stderr == ""
-    expect stdout.lines().map(line => line.words().list().join(" ")) == night.report_lines()
+    expect stdout.lines().map(line => line.words().list().join(" ")) == night.report_lines(has_plan)
   })
 }
 

@@ -27,7 +27,10 @@ type Pace = enough | just_enough | just_short | arbitrary
 // `turns` only changes how the row's directions are written.
 data Step { gap: Gap, pace: Pace, mount: Arc, rotator: Arc, turns: Turns }
 type Steps = List<Step> where it.size <= 5
-data Target { mount: Arc, rotator: Arc, steps: Steps }
+
+// With only two names, many observations continue a sequence.
+type Name = Int where 1 <= it <= 2
+data Target { name: Name, mount: Arc, rotator: Arc, steps: Steps }
 type Targets = List<Target> where 1 <= it.size <= 6
 
 // Unless a night is hurried, every step has enough time, so that its tracks go on to meet limits.
@@ -189,19 +192,16 @@ fn row(name: Str, time: Int, pose: Pose, turns: Int) -> Text {
   "{name},{seconds(time)},{degrees(azimuth)},{degrees(rotator)}\n"
 }
 
-// Each name is used for two observations in a row.
-fn target_name(index: Int) -> Text { "M{index / 2 + 1}" }
-
 pub fn Night.list_file(self) -> Text {
   var list = "target,seconds,azimuth,rotator\n"
-  for i, target in @targets {
+  for target in @targets {
     var time = 0, pose = target.first()
-    list.add(row(target_name(i), time, pose, 0))
+    list.add(row("M{target.name}", time, pose, 0))
     for step in target.steps {
       time += @gap(step)
       pose.mount += step.mount.size()
       pose.rotator += step.rotator.size()
-      list.add(row(target_name(i), time, pose, step.turns))
+      list.add(row("M{target.name}", time, pose, step.turns))
     }
   }
 
@@ -211,61 +211,126 @@ pub fn Night.list_file(self) -> Text {
 // One rule's telescope, and its night so far.
 data Run {
   pose: Pose,
+  name: Name? = none,  // of the last target that was observed
   finished: Int = 0,
   interrupted: Int = 0,
   out_of_reach: Int = 0,
   tracked: Int = 0,
   turning: Int = 0,
+  breaks: Int = 0,
 }
 
-// Observes in the chosen way, and returns what the report should say of it.
-fn Run.observe(edit self, night: Night, chosen: Way?) -> Text {
+data Turn { time: Int, is_break: Bool }
+
+// Observes in the chosen way, and returns the turn to its start.
+fn Run.observe(edit self, night: Night, target: Target, chosen: Way?) -> Turn {
   Way { start, tracked, reason, end } = chosen else {
     @out_of_reach += 1
-    return "- - - out of reach"
+    return Turn { time: 0, is_break: false }
   }
 
-  turning = max(
-    night.mount.turning(start.mount - @pose.mount),
-    night.rotator.turning(start.rotator - @pose.rotator),
-  )
+  mount = (start.mount - @pose.mount).abs()
+  rotator = (start.rotator - @pose.rotator).abs()
+  time = max(night.mount.turning(mount), night.rotator.turning(rotator))
+  is_break = @name == target.name and max(mount, rotator) > turn / 2
   @pose = end
+  @name = target.name
   @tracked += tracked
-  @turning += turning
-  cells = "{degrees(start.mount)}° {degrees(start.rotator)}° {seconds(turning)} s"
-  if reason is some(why) {
-    @interrupted += 1
-    "{cells} stops after {seconds(tracked)} s, {why}"
-  } else {
-    @finished += 1
-    "{cells} finishes"
+  @turning += time
+  if is_break { @breaks += 1 }
+  if reason is none { @finished += 1 } else { @interrupted += 1 }
+  Turn { time, is_break }
+}
+
+data Plan { run: Run, ways: List<Way?> }
+
+// Lists every plan that tracks each target as long as can be, in the order that settles a tie.
+fn Night.plans(self) -> List<Plan> {
+  var plans: List<Plan> = [Plan { run: Run { pose: @parked() }, ways: [] }]
+  for target in @targets {
+    ways = @ways(target, @parked())
+    longest = ways.filter(way => ways.all(other => other.tracked <= way.tracked))
+    plans = plans.flat_map(plan => {
+      from = plan.run.pose
+      in_order = longest.sorted_by(way => {
+        Pose { mount, rotator } = way.start
+        ((mount - from.mount).abs(), mount, (rotator - from.rotator).abs(), rotator)
+      })
+
+      choices: List<Way?> = if in_order.is_empty() {
+        [none]
+      } else {
+        in_order.map(way => some(way))
+      }
+
+      choices.map(chosen => {
+        var run = plan.run
+        _ = run.observe(self, target, chosen)
+        Plan { run, ways: plan.ways + [chosen] }
+      })
+    })
   }
+
+  plans
+}
+
+fn Night.best_plan(self) -> List<Way?> {
+  @plans().min_by(plan => (plan.run.breaks, plan.run.turning))?.ways else panic("there's a plan")
+}
+
+fn describe(chosen: Way?, turning: Int) -> Text {
+  Way { start, tracked, reason, .. } = chosen else return "- - - out of reach"
+  outcome = reason.map(why => "stops after {seconds(tracked)} s, {why}") else "finishes"
+  "{degrees(start.mount)}° {degrees(start.rotator)}° {seconds(turning)} s {outcome}"
 }
 
 // Returns the lines of the report, with one space between words.
-pub fn Night.report_lines(self) -> List<Text> {
-  var older = Run { pose: @parked() }, newer = Run { pose: @parked() }, avoided = 0
+pub fn Night.report_lines(self, has_plan: Bool) -> List<Text> {
+  planned = if has_plan { @best_plan() } else { [] }
+  var runs = List.filled(if has_plan { 3 } else { 2 }, Run { pose: @parked() }), avoided = 0
   var lines: List<Text> = ["# Target Exposure Rule Mount Rotator Turning Tracking"]
   for i, (nearest, longest) in @choices() {
-    by_old = older.observe(self, nearest)
-    by_new = newer.observe(self, longest)
-    is_avoided = by_old.contains("stops") and by_new.contains("finishes")
+    target = @targets[i]
+    is_avoided = nearest?.reason is not none and longest is some(way) and way.reason is none
     if is_avoided { avoided += 1 }
-    lines.push("{i + 1} {target_name(i)} {seconds(@exposure(@targets[i]))} s old {by_old}")
-    lines.push("new {by_new}{if is_avoided { " (interruption avoided)" } else { "" }}")
+    var rows: List<(Text, Way?)> = [
+      ("{i + 1} M{target.name} {seconds(@exposure(target))} s old", nearest),
+      ("new", longest),
+    ]
+    if has_plan { rows.push(("plan", planned[i])) }
+    for rule, (heading, chosen) in rows {
+      Turn { time, is_break } = runs[rule].observe(self, target, chosen)
+      var line = "{heading} {describe(chosen, time)}"
+      if is_avoided and rule > 0 { line.add(" (interruption avoided)") }
+      if is_break and has_plan { line.add(" (sequence break)") }
+      lines.push(line)
+    }
   }
 
   asked = @targets.sum(target => @exposure(target))
-  lines + [
+  lines += [
     "",
-    "Old rule New rule",
-    "Finished {older.finished} {newer.finished}",
-    "Interrupted {older.interrupted} {newer.interrupted}",
-    "Out of reach {older.out_of_reach} {newer.out_of_reach}",
-    "Exposure lost {seconds(asked - older.tracked)} s {seconds(asked - newer.tracked)} s",
-    "Turning {seconds(older.turning)} s {seconds(newer.turning)} s",
+    if has_plan { "Old rule New rule Plan" } else { "Old rule New rule" },
+    "Finished {columns(runs, run => "{run.finished}")}",
+    "Interrupted {columns(runs, run => "{run.interrupted}")}",
+    "Out of reach {columns(runs, run => "{run.out_of_reach}")}",
+    "Exposure lost {columns(runs, run => "{seconds(asked - run.tracked)} s")}",
+    "Turning {columns(runs, run => "{seconds(run.turning)} s")}",
+  ]
+  if has_plan {
+    lines.push("Sequence breaks {columns(runs, run => "{run.breaks}")}")
+  }
+
+  lines += [
     "",
     "Interruptions avoided: {avoided}",
-    "Extra turning time: {seconds(newer.turning - older.turning)} s",
+    "Extra turning time: {seconds(runs[1].turning - runs[0].turning)} s",
   ]
+  if has_plan {
+    lines.push("Turning saved by the plan: {seconds(runs[1].turning - runs[2].turning)} s")
+  }
+
+  lines
 }
+
+fn columns(runs: [Run], cell: fn(Run) -> Text) -> Text { runs.map(cell).join(" ") }
