@@ -33,3 +33,31 @@ awk 'BEGIN {
 }' | "$PROGRAM" "$telescope" > report
 expect_text "Interruptions avoided: 50000"
 expect_text "Extra turning time: -249985 s"
+
+expect_line() {
+  tr -s ' ' < report | grep -qxF -- "$1" || { echo "expected '$1', but got: $(tail report)"; exit 1; }
+}
+
+# One sequence of 100,000 frames, each with four starts, of which only the last meets a limit. The
+# new rule takes 42.5 s to get to 250°, and 180 s to unwind. The plan takes 145 s to get to -110°.
+awk 'BEGIN {
+  print "target,seconds,azimuth,rotator"
+  for (i = 1; i < 100000; i++) print "Vega,0,250,190\nVega,60,250,190"
+  print "Vega,0,250,190\nVega,60,280,190"
+}' | "$PROGRAM" --plan "$telescope" > report
+expect_line "Sequence breaks 0 1 0"
+expect_line "Turning saved by the plan: 77.5 s"
+
+# The widest limits, and 200 frames that turn both axes 6000° in all. From 0°, the other rules meet
+# the limits after 120 frames, and then after every 12, so each unwinds seven times. The plan begins
+# seven turns back.
+axis='{"low": -3600, "high": 3600, "speed": 2, "parked": 0}'
+echo "{\"mount\": $axis, \"rotator\": $axis}" > widest
+awk 'BEGIN {
+  print "target,seconds,azimuth,rotator"
+  for (i = 0; i < 200; i++) {
+    for (t = 0; t <= 30; t++) printf "Vega,%d,%d,%d\n", t, (30 * i + t) % 360, -((30 * i + t) % 360)
+  }
+}' | "$PROGRAM" --plan widest > report
+expect_line " plan -2520° 2520° 1260 s finishes"
+expect_line "Sequence breaks 7 7 0"
