@@ -3,7 +3,7 @@
 import ./angles { Angle, Degrees }
 import ./attempts { Attempt, attempt }
 import ./nights { Comparison }
-import ./sequences { Standing, find_breaks, is_long_turn }
+import ./sequences { Standing, are_breaks_of, find_breaks, is_long_turn }
 import ./telescopes { Observation, Pose, Telescope }
 import ./tracks { Seconds }
 
@@ -95,6 +95,10 @@ pub fn compare_plan(
   night: [Observation],
   comparisons: [Comparison],
 ) -> Planned {
+  claim are_breaks_of(parked, night, comparisons.map(both => both.by_old), result.old_breaks)
+  claim are_breaks_of(parked, night, comparisons.map(both => both.by_new), result.new_breaks)
+  claim are_breaks_of(parked, night, result.by_plan, result.plan_breaks)
+
   by_plan = plan(telescope, parked, night)
   Planned {
     old_breaks: find_breaks(parked, night, comparisons.map(both => both.by_old)),

@@ -67,6 +67,12 @@ pub fn summarize(night: [Comparison]) -> Summary {
 
 pub fn add_up_plan(night: [Comparison], by_plan: [Attempt?]) -> Totals {
   require by_plan.size == night.size
+  claim result.finished == by_plan.count(each => each is some(made) and made.stop is none)
+  claim result.interrupted == by_plan.count(each => each?.stop is not none)
+  claim result.out_of_reach == by_plan.count(each => each is none)
+  claim result.lost.units
+    == night.sum(each => each.exposure.units) - by_plan.sum(each => each?.tracked.units else 0)
+  claim result.turning.units == by_plan.sum(each => each?.turning.units else 0)
 
   var totals = Totals {}
   for i, comparison in night { totals.add(comparison.exposure, by_plan[i]) }
