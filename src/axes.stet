@@ -173,6 +173,8 @@ pub spec fn Axis.lasts_from(self, track: Track, start: Angle, needed: Elapsed) -
 
 // Returns the starts that are within the limits for the `needed` time, lowest first.
 pub fn Axis.lasting_starts(self, track: Track, needed: Elapsed) -> List<Angle> {
+  claim every start: Angle { result.has(start) == @lasts_from(track, start, needed) }
+
   @starts(track).filter(start => @time_within_limits(track, start) >= needed)
 }
 

@@ -86,10 +86,35 @@ pub fn Telescope.tracking_time(self, observation: Observation, start: Pose) -> E
 
 // Returns the longest that any start lasts, or none if the target is out of either axis's reach.
 fn Telescope.longest_tracking_time(self, observation: Observation) -> Elapsed? {
+  claim every start: Pose {
+    if @can_start_at(observation, start) {
+      result is some(longest) and @tracking_time(observation, start) <= longest
+    }
+  }
+
+  claim if result is some(longest) {
+    any start: Pose {
+      @can_start_at(observation, start) and @tracking_time(observation, start) == longest
+    }
+  }
+
   within_limits = min(
     try @mount.longest_within_limits(observation.mount),
     try @rotator.longest_within_limits(observation.rotator),
   )
+
+  // The start that lasts that long is made of each axis's longest.
+  prove every mount: Angle {
+    every rotator: Angle {
+      if @mount.lasts_from(observation.mount, mount, within_limits)
+          and @rotator.lasts_from(observation.rotator, rotator, within_limits) {
+        @can_start_at(observation, Pose { mount, rotator })
+          and @tracking_time(observation, Pose { mount, rotator })
+            == min(within_limits, @time_within_speeds(observation))
+      }
+    }
+  }
+
   min(within_limits, @time_within_speeds(observation))
 }
 
@@ -136,14 +161,67 @@ pub fn Telescope.choose(self, observation: Observation, current: Pose) -> Pose? 
 // Where tracking starts, and where it leaves the telescope.
 pub data Course { start: Pose, end: Pose }
 
+// Whether this start lasts as long as any can.
+pub spec fn Telescope.lasts_longest(self, observation: Observation, start: Pose) -> Bool {
+  @can_start_at(observation, start) and every other: Pose {
+    if @can_start_at(observation, other) {
+      @tracking_time(observation, other) <= @tracking_time(observation, start)
+    }
+  }
+}
+
+// Where tracking from a start within the limits leaves the telescope.
+pub spec fn Telescope.end_from(self, observation: Observation, start: Pose) -> Pose {
+  if not @allows(start) { return start }
+  time = @tracking_time(observation, start)
+  Pose {
+    mount: @mount.position_after(observation.mount, start.mount, time),
+    rotator: @rotator.position_after(observation.rotator, start.rotator, time),
+  }
+}
+
 // Returns the course from each start that lasts as long as any can. There's none if the target is
 // out of reach.
 pub fn Telescope.longest_courses(self, observation: Observation) -> List<Course> {
+  claim every course in result {
+    @lasts_longest(observation, course.start) and course.end == @end_from(observation, course.start)
+  }
+
+  claim every start: Pose {
+    if @lasts_longest(observation, start) {
+      any course in result { course.start == start }
+    }
+  }
+
+  claim result.is_empty() == every start: Pose { not @can_start_at(observation, start) }
+
   needed = @longest_tracking_time(observation) else return []
 
   // A track may be long, so it's followed once for each start of an axis, and not for each pair.
   mounts = starts_and_ends(@mount, observation.mount, needed)
   rotators = starts_and_ends(@rotator, observation.rotator, needed)
+  prove every start: Pose {
+    if @lasts_longest(observation, start) {
+      @mount.lasts_from(observation.mount, start.mount, needed)
+        and @rotator.lasts_from(observation.rotator, start.rotator, needed)
+    }
+  }
+
+  pairings(mounts, rotators)
+}
+
+fn pairings(mounts: [(Angle, Angle)], rotators: [(Angle, Angle)]) -> List<Course> {
+  claim every course in result {
+    mounts.has((course.start.mount, course.end.mount))
+      and rotators.has((course.start.rotator, course.end.rotator))
+  }
+
+  claim every mount in mounts {
+    every rotator in rotators {
+      any course in result { course.start == Pose { mount: mount.0, rotator: rotator.0 } }
+    }
+  }
+
   mounts.flat_map(mount => rotators.map(rotator => Course {
     start: Pose { mount: mount.0, rotator: rotator.0 },
     end: Pose { mount: mount.1, rotator: rotator.1 },
@@ -151,5 +229,15 @@ pub fn Telescope.longest_courses(self, observation: Observation) -> List<Course>
 }
 
 fn starts_and_ends(axis: Axis, track: Track, time: Elapsed) -> List<(Angle, Angle)> {
+  claim every way in result {
+    axis.lasts_from(track, way.0, time) and way.1 == axis.position_after(track, way.0, time)
+  }
+
+  claim every start: Angle {
+    if axis.lasts_from(track, start, time) {
+      any way in result { way.0 == start }
+    }
+  }
+
   axis.lasting_starts(track, time).map(start => (start, axis.position_after(track, start, time)))
 }
