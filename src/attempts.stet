@@ -1,4 +1,4 @@
-// What comes of starting an observation from a given pose. Both rules are judged by this.
+// What comes of starting an observation from a given pose. Every rule is judged by this.
 import ./axes { is_on_track }
 import ./telescopes { Observation, Pose, Telescope }
 import ./tracks { Elapsed, Seconds }

@@ -39,7 +39,7 @@ pub data WrongAnswer { target: Text }
 
 // What the operator relies on: the start faces the target, it's safe for the time that's given, and
 // no other start is safe for longer, or finishes when this one doesn't.
-spec fn is_best(telescope: Telescope, observation: Observation, outcome: Attempt?) -> Bool {
+pub spec fn is_best(telescope: Telescope, observation: Observation, outcome: Attempt?) -> Bool {
   best = outcome else return every other: Pose { not telescope.can_start_at(observation, other) }
   telescope.can_start_at(observation, best.start)
     and telescope.is_safe_until(observation, best.start, best.tracked)
@@ -57,7 +57,7 @@ spec fn is_best(telescope: Telescope, observation: Observation, outcome: Attempt
 
 // Whether no start that's safe for as long is nearer to `from`, or as near and lower, on either
 // axis.
-spec fn is_nearest(
+pub spec fn is_nearest(
   telescope: Telescope,
   observation: Observation,
   from: Pose,
@@ -72,9 +72,9 @@ spec fn is_nearest(
   }
 }
 
-// Both rules are held to this. A target is skipped only if it's out of reach. Otherwise the start
+// Every rule is held to this. A target is skipped only if it's out of reach. Otherwise the start
 // faces it, and what's said to come of that start is accurate.
-spec fn is_fair(
+pub spec fn is_fair(
   telescope: Telescope,
   observation: Observation,
   from: Pose,

@@ -2,8 +2,8 @@
 // that the rest of it can cost after each start. Then it goes forward, and takes the best in turn.
 import ./angles { Angle, Degrees }
 import ./attempts { Attempt, attempt }
-import ./nights { Comparison }
-import ./sequences { Standing, are_breaks_of, find_breaks, is_long_turn }
+import ./nights { Comparison, is_best, is_fair }
+import ./sequences { Standing, are_breaks_of, find_breaks, is_long_turn, standing_after }
 import ./telescopes { Observation, Pose, Telescope }
 import ./tracks { Seconds }
 
@@ -18,9 +18,38 @@ data Choice { start: Pose, cost: Cost }
 // it longest. If no such observation is left, there are no choices.
 data Outlook { index: Size, target: Text = "", choices: List<Choice> = [] }
 
+// Whether this is the outlook just before an observation, given the one just after it.
+spec fn Outlook.precedes(
+  self,
+  later: Outlook,
+  telescope: Telescope,
+  observation: Observation,
+  index: Int,
+) -> Bool {
+  if every start: Pose { not telescope.can_start_at(observation, start) } { return self == later }
+  @index == index
+    and @target == observation.target
+    and not @choices.is_empty()
+    and (every choice in @choices { telescope.lasts_longest(observation, choice.start) })
+}
+
+spec fn are_outlooks_of(telescope: Telescope, night: [Observation], outlooks: [Outlook]) -> Bool {
+  outlooks.size == night.size + 1
+    and outlooks[night.size].choices.is_empty()
+    and (every i in 0..=night.size { outlooks[i].index >= i })
+    and every i in 0..night.size {
+      outlooks[i].precedes(outlooks[i + 1], telescope, night[i], i)
+    }
+}
+
 // Returns the choice that costs least once the turn to it is added. Of those that tie, it's the
 // nearest and then the lowest, on the mount and then on the rotator.
 fn Outlook.best(self, telescope: Telescope, from: Standing) -> Choice? {
+  claim (result is none) == @choices.is_empty()
+  claim if result is some(best) {
+    any choice in @choices { choice.start == best.start }
+  }
+
   is_sequence = from.target == @target
   @choices
     .map(choice => choice.with_turn(telescope, from.pose, is_sequence))
@@ -45,6 +74,8 @@ fn nearness(start: Pose, from: Pose) -> (Degrees, Angle, Degrees, Angle) {
 
 // Returns the outlook just before an observation, given the one just after it.
 fn Outlook.before(self, telescope: Telescope, observation: Observation, index: Size) -> Outlook {
+  claim result.precedes(self, telescope, observation, index)
+
   courses = telescope.longest_courses(observation)
   if courses.is_empty() { return self }
   target = observation.target
@@ -58,18 +89,68 @@ fn Outlook.before(self, telescope: Telescope, observation: Observation, index: S
 
 // Returns the outlook before each observation, and after the last.
 fn look_ahead(telescope: Telescope, night: [Observation]) -> List<Outlook> {
+  claim are_outlooks_of(telescope, night, result)
+
   var outlooks = List.filled(night.size + 1, Outlook { index: night.size })
-  for i in reverse 0..night.size { outlooks[i] = outlooks[i + 1].before(telescope, night[i], i) }
+  for i in reverse 0..night.size {
+    invariant outlooks.size == night.size + 1 and outlooks[night.size].choices.is_empty()
+    invariant every j in i..=night.size { outlooks[j].index >= j }
+    invariant every j in i..night.size {
+      outlooks[j].precedes(outlooks[j + 1], telescope, night[j], j)
+    }
+
+    outlooks[i] = outlooks[i + 1].before(telescope, night[i], i)
+  }
+
   outlooks
+}
+
+// Takes the best choice for an observation, unless this outlook passes over it.
+fn Outlook.observe(
+  self,
+  telescope: Telescope,
+  observation: Observation,
+  index: Size,
+  from: Standing,
+  later: ProofOnly<Outlook>,
+) -> Attempt? {
+  proved require @precedes(later, telescope, observation, index) and later.index > index
+  claim is_fair(telescope, observation, from.pose, result)
+    and is_best(telescope, observation, result)
+
+  if @index != index { return none }
+  chosen = @best(telescope, from) else panic("an observation that's within reach has a choice")
+  attempt(telescope, observation, from.pose, chosen.start)
+}
+
+// Whether this is what comes of a night's starts, each of which lasts as long as any can. It begins
+// parked, and is judged as the other rules are.
+spec fn tracks_longest(
+  telescope: Telescope,
+  parked: Pose,
+  night: [Observation],
+  outcomes: [Attempt?],
+) -> Bool {
+  outcomes.size == night.size and every i in 0..night.size {
+    is_fair(telescope, night[i], standing_after(parked, night, outcomes[..i]).pose, outcomes[i])
+      and is_best(telescope, night[i], outcomes[i])
+  }
 }
 
 // Returns what comes of each observation under the plan, which is none if it's out of reach.
 pub fn plan(telescope: Telescope, parked: Pose, night: [Observation]) -> List<Attempt?> {
+  claim tracks_longest(telescope, parked, night, result)
+
   outlooks = look_ahead(telescope, night)
   var outcomes = List<Attempt?>(), standing = Standing { pose: parked }
   for i, observation in night {
-    chosen = if outlooks[i].index == i { outlooks[i].best(telescope, standing) } else { none }
-    outcome = chosen.map(choice => attempt(telescope, observation, standing.pose, choice.start))
+    invariant outcomes.size == i and standing == standing_after(parked, night, outcomes)
+    invariant every j in 0..i {
+      is_fair(telescope, night[j], standing_after(parked, night, outcomes[..j]).pose, outcomes[j])
+        and is_best(telescope, night[j], outcomes[j])
+    }
+
+    outcome = outlooks[i].observe(telescope, observation, i, standing, proof_only(outlooks[i + 1]))
     if outcome is some(made) {
       standing = Standing { pose: made.end, target: observation.target }
     }
@@ -95,6 +176,7 @@ pub fn compare_plan(
   night: [Observation],
   comparisons: [Comparison],
 ) -> Planned {
+  claim tracks_longest(telescope, parked, night, result.by_plan)
   claim are_breaks_of(parked, night, comparisons.map(both => both.by_old), result.old_breaks)
   claim are_breaks_of(parked, night, comparisons.map(both => both.by_new), result.new_breaks)
   claim are_breaks_of(parked, night, result.by_plan, result.plan_breaks)
