@@ -221,6 +221,10 @@ pub fn Axis.position_after(self, track: Track, start: Angle, time: Elapsed) -> A
   claim never panics
   claim @allows(result)
   claim is_on_track(track, start, time, result)
+  claim every other: Angle {
+    if is_on_track(track, start, time, other) { other == result }
+  }
+
   claim if @keeps_up_until(track, time) { @can_turn_in(start, result, time.units) }
 
   for i in 1..track.points.size {

@@ -1,9 +1,12 @@
 // The plan, which knows the whole list. It works back from the end of the night, to find the least
 // that the rest of it can cost after each start. Then it goes forward, and takes the best in turn.
+part proofs/plans
+
 import ./angles { Angle, Degrees }
 import ./attempts { Attempt, attempt }
+import ./axes { is_preferred }
 import ./nights { Comparison, is_best, is_fair }
-import ./sequences { Standing, are_breaks_of, find_breaks, is_long_turn, standing_after }
+import ./sequences { Standing, are_breaks_of, find_breaks, has_break, is_long_turn, standing_after }
 import ./telescopes { Observation, Pose, Telescope }
 import ./tracks { Seconds }
 
@@ -17,30 +20,6 @@ data Choice { start: Pose, cost: Cost }
 // The next observation that's within reach, at some point in the night, with each start that tracks
 // it longest. If no such observation is left, there are no choices.
 data Outlook { index: Size, target: Text = "", choices: List<Choice> = [] }
-
-// Whether this is the outlook just before an observation, given the one just after it.
-spec fn Outlook.precedes(
-  self,
-  later: Outlook,
-  telescope: Telescope,
-  observation: Observation,
-  index: Int,
-) -> Bool {
-  if every start: Pose { not telescope.can_start_at(observation, start) } { return self == later }
-  @index == index
-    and @target == observation.target
-    and not @choices.is_empty()
-    and (every choice in @choices { telescope.lasts_longest(observation, choice.start) })
-}
-
-spec fn are_outlooks_of(telescope: Telescope, night: [Observation], outlooks: [Outlook]) -> Bool {
-  outlooks.size == night.size + 1
-    and outlooks[night.size].choices.is_empty()
-    and (every i in 0..=night.size { outlooks[i].index >= i })
-    and every i in 0..night.size {
-      outlooks[i].precedes(outlooks[i + 1], telescope, night[i], i)
-    }
-}
 
 // Returns the choice that costs least once the turn to it is added. Of those that tie, it's the
 // nearest and then the lowest, on the mount and then on the rotator.
@@ -117,6 +96,7 @@ fn Outlook.observe(
   proved require @precedes(later, telescope, observation, index) and later.index > index
   claim is_fair(telescope, observation, from.pose, result)
     and is_best(telescope, observation, result)
+  claim if result is some(made) { @is_best_start(telescope, from, made.start) }
 
   if @index != index { return none }
   chosen = @best(telescope, from) else panic("an observation that's within reach has a choice")
@@ -137,9 +117,41 @@ spec fn tracks_longest(
   }
 }
 
+// The sequence breaks in a night's first observations, and then their milliseconds of turning.
+spec fn cost_until(
+  parked: Pose,
+  night: [Observation],
+  outcomes: [Attempt?],
+  count: Int,
+) -> (Int, Int) {
+  (
+    range_list(0, count).count(i => has_break(parked, night, outcomes, i)),
+    range_list(0, count)
+      .sum(i => if outcomes.get(i) is some(some(made)) { made.turning.units } else { 0 }),
+  )
+}
+
+spec fn cost_of(parked: Pose, night: [Observation], outcomes: [Attempt?]) -> (Int, Int) {
+  cost_until(parked, night, outcomes, outcomes.size)
+}
+
+// Whether `start` is nearer to `from` than `other` is, or as near and no higher. The rotator only
+// counts if the mount's starts are the same.
+spec fn settles_tie(start: Pose, other: Pose, from: Pose) -> Bool {
+  if start.mount != other.mount { return is_preferred(start.mount, other.mount, from.mount) }
+  is_preferred(start.rotator, other.rotator, from.rotator)
+}
+
 // Returns what comes of each observation under the plan, which is none if it's out of reach.
 pub fn plan(telescope: Telescope, parked: Pose, night: [Observation]) -> List<Attempt?> {
   claim tracks_longest(telescope, parked, night, result)
+
+  // No night that tracks as long has fewer sequence breaks, or as few and less turning.
+  claim every other: List<Attempt?> {
+    if tracks_longest(telescope, parked, night, other) {
+      cost_of(parked, night, result) <= cost_of(parked, night, other)
+    }
+  }
 
   outlooks = look_ahead(telescope, night)
   var outcomes = List<Attempt?>(), standing = Standing { pose: parked }
@@ -150,12 +162,30 @@ pub fn plan(telescope: Telescope, parked: Pose, night: [Observation]) -> List<At
         and is_best(telescope, night[j], outcomes[j])
     }
 
+    invariant every j in 0..i {
+      if outcomes[j] is some(made) {
+        outlooks[j].is_best_start(
+          telescope,
+          standing_after(parked, night, outcomes[..j]),
+          made.start,
+        )
+      }
+    }
+
     outcome = outlooks[i].observe(telescope, observation, i, standing, proof_only(outlooks[i + 1]))
     if outcome is some(made) {
       standing = Standing { pose: made.end, target: observation.target }
     }
 
     outcomes.push(outcome)
+  }
+
+  prove every other: List<Attempt?> {
+    if tracks_longest(telescope, parked, night, other) {
+      cost_of(parked, night, outcomes) <= cost_of(parked, night, other)
+    }
+  } by {
+    is_least(telescope, parked, night, outlooks, outcomes, other)
   }
 
   outcomes

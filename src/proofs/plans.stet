@@ -1,0 +1,219 @@
+// Why the plan is the best. At any point in any night, take its cost so far, and add the least cost
+// that the outlook gives for the rest. Call that its prospect. Every night begins with the same
+// prospect, and ends with its own cost. No start lowers the prospect, and the plan's never raise
+// it.
+part of plans
+
+spec fn plus(a: (Int, Int), b: (Int, Int)) -> (Int, Int) { (a.0 + b.0, a.1 + b.1) }
+
+spec fn least_of(costs: [(Int, Int)]) -> (Int, Int) {
+  claim every cost in costs { result <= cost }
+  claim if costs.is_empty() {
+    result == (0, 0)
+  } else {
+    any cost in costs { result == cost }
+  }
+
+  latest = costs.last() else return (0, 0)
+  earlier = least_of(costs[..costs.size - 1])
+  if costs.size == 1 or latest < earlier { latest } else { earlier }
+}
+
+spec fn Cost.exact(self) -> (Int, Int) { (@breaks, @turning.units) }
+
+spec fn turn_cost(telescope: Telescope, from: Standing, target: Text, start: Pose) -> (Int, Int) {
+  (
+    if from.is_broken_by(target, start) { 1 } else { 0 },
+    telescope.turning_time(from.pose, start).units,
+  )
+}
+
+spec fn Outlook.cost_by(self, telescope: Telescope, from: Standing, choice: Choice) -> (Int, Int) {
+  plus(turn_cost(telescope, from, @target, choice.start), choice.cost.exact())
+}
+
+spec fn Outlook.least_cost(self, telescope: Telescope, from: Standing) -> (Int, Int) {
+  claim every choice in @choices { result <= @cost_by(telescope, from, choice) }
+  claim if @choices.is_empty() {
+    result == (0, 0)
+  } else {
+    any choice in @choices { result == @cost_by(telescope, from, choice) }
+  }
+
+  least_of(@choices.map(choice => @cost_by(telescope, from, choice)))
+}
+
+// Whether a start is among the choices that cost least, and is the one that settles a tie.
+spec fn Outlook.is_best_start(self, telescope: Telescope, from: Standing, start: Pose) -> Bool {
+  least = @least_cost(telescope, from)
+  (any choice in @choices {
+    choice.start == start and @cost_by(telescope, from, choice) == least
+  })
+    and every choice in @choices {
+      if @cost_by(telescope, from, choice) == least { settles_tie(start, choice.start, from.pose) }
+    }
+}
+
+// Whether this is the outlook just before an observation, given the one just after it.
+spec fn Outlook.precedes(
+  self,
+  later: Outlook,
+  telescope: Telescope,
+  observation: Observation,
+  index: Int,
+) -> Bool {
+  if every start: Pose { not telescope.can_start_at(observation, start) } { return self == later }
+  @index == index
+    and @target == observation.target
+    and not @choices.is_empty()
+    and (every start: Pose {
+      if telescope.lasts_longest(observation, start) {
+        any choice in @choices { choice.start == start }
+      }
+    })
+    and every choice in @choices {
+      telescope.lasts_longest(observation, choice.start)
+        and choice.cost.exact() == later.least_cost(telescope, Standing {
+          pose: telescope.end_from(observation, choice.start),
+          target: @target,
+        })
+    }
+}
+
+spec fn are_outlooks_of(telescope: Telescope, night: [Observation], outlooks: [Outlook]) -> Bool {
+  outlooks.size == night.size + 1
+    and outlooks[night.size].choices.is_empty()
+    and (every i in 0..=night.size { outlooks[i].index >= i })
+    and every i in 0..night.size {
+      outlooks[i].precedes(outlooks[i + 1], telescope, night[i], i)
+    }
+}
+
+// Whether each start is the best that its outlook has.
+spec fn follows(
+  telescope: Telescope,
+  parked: Pose,
+  night: [Observation],
+  outlooks: [Outlook],
+  outcomes: [Attempt?],
+) -> Bool {
+  outlooks.size >= outcomes.size and every i in 0..outcomes.size {
+    if outcomes[i] is some(made) {
+      outlooks[i].is_best_start(telescope, standing_after(parked, night, outcomes[..i]), made.start)
+    }
+  }
+}
+
+spec fn prospect(
+  telescope: Telescope,
+  parked: Pose,
+  night: [Observation],
+  outlooks: [Outlook],
+  outcomes: [Attempt?],
+  i: Int,
+) -> (Int, Int) {
+  if not (0 <= i <= outcomes.size and i < outlooks.size) { return (0, 0) }
+  plus(
+    cost_until(parked, night, outcomes, i),
+    outlooks[i].least_cost(telescope, standing_after(parked, night, outcomes[..i])),
+  )
+}
+
+// An attempt's figures follow from its start, and from where the telescope was.
+proof fn start_decides(telescope: Telescope, observation: Observation, from: Pose, made: Attempt) {
+  require is_fair(telescope, observation, from, made) and is_best(telescope, observation, made)
+  claim made.tracked == telescope.tracking_time(observation, made.start)
+  claim telescope.lasts_longest(observation, made.start)
+  claim made.turning == telescope.turning_time(from, made.start)
+  claim made.end == telescope.end_from(observation, made.start)
+}
+
+// A start adds to the prospect as much as its choice costs more than the least.
+proof fn one_step(
+  telescope: Telescope,
+  parked: Pose,
+  night: [Observation],
+  outlooks: [Outlook],
+  outcomes: [Attempt?],
+  i: Int,
+) {
+  require are_outlooks_of(telescope, night, outlooks)
+  require tracks_longest(telescope, parked, night, outcomes) and 0 <= i < night.size
+
+  spec from = standing_after(parked, night, outcomes[..i])
+  spec next = prospect(telescope, parked, night, outlooks, outcomes, i + 1)
+  claim if outcomes[i] is some(made) {
+    (any choice in outlooks[i].choices { choice.start == made.start })
+      and every choice in outlooks[i].choices {
+        if choice.start == made.start {
+          next == plus(
+            cost_until(parked, night, outcomes, i),
+            outlooks[i].cost_by(telescope, from, choice),
+          )
+        }
+      }
+  } else {
+    next == prospect(telescope, parked, night, outlooks, outcomes, i)
+  }
+
+  if outcomes[i] is some(made) { start_decides(telescope, night[i], from.pose, made) }
+}
+
+proof fn never_falls(
+  telescope: Telescope,
+  parked: Pose,
+  night: [Observation],
+  outlooks: [Outlook],
+  outcomes: [Attempt?],
+  i: Int,
+) {
+  require are_outlooks_of(telescope, night, outlooks)
+  require tracks_longest(telescope, parked, night, outcomes) and 0 <= i <= night.size
+  decreases night.size - i
+  claim prospect(telescope, parked, night, outlooks, outcomes, i)
+    <= cost_of(parked, night, outcomes)
+
+  if i < night.size {
+    one_step(telescope, parked, night, outlooks, outcomes, i)
+    never_falls(telescope, parked, night, outlooks, outcomes, i + 1)
+  }
+}
+
+proof fn never_rises(
+  telescope: Telescope,
+  parked: Pose,
+  night: [Observation],
+  outlooks: [Outlook],
+  outcomes: [Attempt?],
+  i: Int,
+) {
+  require are_outlooks_of(telescope, night, outlooks)
+  require tracks_longest(telescope, parked, night, outcomes) and 0 <= i <= night.size
+  require follows(telescope, parked, night, outlooks, outcomes)
+  decreases night.size - i
+  claim prospect(telescope, parked, night, outlooks, outcomes, i)
+    == cost_of(parked, night, outcomes)
+
+  if i < night.size {
+    one_step(telescope, parked, night, outlooks, outcomes, i)
+    never_rises(telescope, parked, night, outlooks, outcomes, i + 1)
+  }
+}
+
+proof fn is_least(
+  telescope: Telescope,
+  parked: Pose,
+  night: [Observation],
+  outlooks: [Outlook],
+  outcomes: [Attempt?],
+  other: [Attempt?],
+) {
+  require are_outlooks_of(telescope, night, outlooks)
+  require tracks_longest(telescope, parked, night, outcomes)
+  require tracks_longest(telescope, parked, night, other)
+  require follows(telescope, parked, night, outlooks, outcomes)
+  claim cost_of(parked, night, outcomes) <= cost_of(parked, night, other)
+
+  never_rises(telescope, parked, night, outlooks, outcomes, 0)
+  never_falls(telescope, parked, night, outlooks, other, 0)
+}
