@@ -85,10 +85,10 @@ pub spec fn is_fair(
 }
 
 // Where each rule has left its telescope.
-spec data Poses { by_old: Pose, by_new: Pose }
+pub spec data Poses { by_old: Pose, by_new: Pose }
 
 // Each rule is where its own latest attempt ended, or still parked if it has made none.
-spec fn poses_after(parked: Pose, done: [Comparison]) -> Poses {
+pub spec fn poses_after(parked: Pose, done: [Comparison]) -> Poses {
   latest = done.last() else return Poses { by_old: parked, by_new: parked }
   earlier = poses_after(parked, done[..done.size - 1])
   Poses {
@@ -110,6 +110,17 @@ spec fn Comparison.is_right(
     and is_fair(telescope, observation, from.by_new, @by_new)
     and is_best(telescope, observation, @by_new)
     and if @by_new is some(best) { is_nearest(telescope, observation, from.by_new, best) }
+}
+
+pub spec fn are_compared(
+  telescope: Telescope,
+  parked: Pose,
+  night: [Observation],
+  comparisons: [Comparison],
+) -> Bool {
+  comparisons.size == night.size and every i in 0..night.size {
+    comparisons[i].is_right(telescope, night[i], poses_after(parked, comparisons[..i]))
+  }
 }
 
 // Whether the C function gave `start` when it was asked about this axis, standing at `current`.

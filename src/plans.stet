@@ -5,7 +5,7 @@ part proofs/plans
 import ./angles { Angle, Degrees }
 import ./attempts { Attempt, attempt }
 import ./axes { is_preferred }
-import ./nights { Comparison, is_best, is_fair }
+import ./nights { Comparison, are_compared, is_best, is_fair, is_nearest, poses_after }
 import ./sequences { Standing, are_breaks_of, find_breaks, has_break, is_long_turn, standing_after }
 import ./telescopes { Observation, Pose, Telescope }
 import ./tracks { Seconds }
@@ -142,6 +142,30 @@ spec fn settles_tie(start: Pose, other: Pose, from: Pose) -> Bool {
   is_preferred(start.rotator, other.rotator, from.rotator)
 }
 
+spec fn start_at(outcomes: [Attempt?], i: Int) -> Pose? {
+  if outcomes.get(i) is some(some(made)) { made.start } else { none }
+}
+
+spec fn agree_until(outcomes: [Attempt?], other: [Attempt?], count: Int) -> Bool {
+  every i in 0..count { start_at(outcomes, i) == start_at(other, i) }
+}
+
+// Whether `outcomes` has the start that settles a tie, where the two nights first differ.
+spec fn wins_tie(
+  parked: Pose,
+  night: [Observation],
+  outcomes: [Attempt?],
+  other: [Attempt?],
+) -> Bool {
+  every i in 0..outcomes.size {
+    if agree_until(outcomes, other, i)
+        and start_at(outcomes, i) is some(start)
+        and start_at(other, i) is some(rival) {
+      settles_tie(start, rival, standing_after(parked, night, outcomes[..i]).pose)
+    }
+  }
+}
+
 // Returns what comes of each observation under the plan, which is none if it's out of reach.
 pub fn plan(telescope: Telescope, parked: Pose, night: [Observation]) -> List<Attempt?> {
   claim tracks_longest(telescope, parked, night, result)
@@ -150,6 +174,14 @@ pub fn plan(telescope: Telescope, parked: Pose, night: [Observation]) -> List<At
   claim every other: List<Attempt?> {
     if tracks_longest(telescope, parked, night, other) {
       cost_of(parked, night, result) <= cost_of(parked, night, other)
+    }
+  }
+
+  // If another night is as good, the plan wins the tie.
+  claim every other: List<Attempt?> {
+    if tracks_longest(telescope, parked, night, other)
+        and cost_of(parked, night, other) == cost_of(parked, night, result) {
+      wins_tie(parked, night, result, other)
     }
   }
 
@@ -183,6 +215,9 @@ pub fn plan(telescope: Telescope, parked: Pose, night: [Observation]) -> List<At
   prove every other: List<Attempt?> {
     if tracks_longest(telescope, parked, night, other) {
       cost_of(parked, night, outcomes) <= cost_of(parked, night, other)
+        and if cost_of(parked, night, other) == cost_of(parked, night, outcomes) {
+          wins_tie(parked, night, outcomes, other)
+        }
     }
   } by {
     is_least(telescope, parked, night, outlooks, outcomes, other)
@@ -206,15 +241,35 @@ pub fn compare_plan(
   night: [Observation],
   comparisons: [Comparison],
 ) -> Planned {
+  proved require are_compared(telescope, parked, night, comparisons)
+  spec by_new = comparisons.map(both => both.by_new)
   claim tracks_longest(telescope, parked, night, result.by_plan)
+
+  // The plan tracks each target for just as long as the new rule, and its night is never worse.
+  claim every i in 0..night.size { result.by_plan[i]?.tracked == by_new[i]?.tracked }
+  claim cost_of(parked, night, result.by_plan) <= cost_of(parked, night, by_new)
+
+  // It never goes the long way round for nothing.
+  claim if cost_of(parked, night, by_new) == cost_of(parked, night, result.by_plan) {
+    agree_until(result.by_plan, by_new, night.size)
+  }
+
   claim are_breaks_of(parked, night, comparisons.map(both => both.by_old), result.old_breaks)
-  claim are_breaks_of(parked, night, comparisons.map(both => both.by_new), result.new_breaks)
+  claim are_breaks_of(parked, night, by_new, result.new_breaks)
   claim are_breaks_of(parked, night, result.by_plan, result.plan_breaks)
 
   by_plan = plan(telescope, parked, night)
+  new_outcomes = comparisons.map(both => both.by_new)
+  proof new_rule_is_nearest(telescope, parked, night, comparisons, new_outcomes)
+  prove if cost_of(parked, night, new_outcomes) == cost_of(parked, night, by_plan) {
+    agree_until(by_plan, new_outcomes, night.size)
+  } by {
+    nearest_wins_ties(telescope, parked, night, by_plan, new_outcomes, night.size)
+  }
+
   Planned {
     old_breaks: find_breaks(parked, night, comparisons.map(both => both.by_old)),
-    new_breaks: find_breaks(parked, night, comparisons.map(both => both.by_new)),
+    new_breaks: find_breaks(parked, night, new_outcomes),
     plan_breaks: find_breaks(parked, night, by_plan),
     by_plan,
   }

@@ -200,6 +200,57 @@ proof fn never_rises(
   }
 }
 
+// Two nights with the same starts so far stand in the same place, and have cost the same.
+proof fn same_so_far(
+  telescope: Telescope,
+  parked: Pose,
+  night: [Observation],
+  outcomes: [Attempt?],
+  other: [Attempt?],
+  i: Int,
+) {
+  require tracks_longest(telescope, parked, night, outcomes)
+  require tracks_longest(telescope, parked, night, other)
+  require 0 <= i <= night.size and agree_until(outcomes, other, i)
+  decreases i
+  claim standing_after(parked, night, outcomes[..i]) == standing_after(parked, night, other[..i])
+  claim cost_until(parked, night, outcomes, i) == cost_until(parked, night, other, i)
+
+  if i > 0 {
+    same_so_far(telescope, parked, night, outcomes, other, i - 1)
+    from = standing_after(parked, night, outcomes[..i - 1]).pose
+    prove start_at(outcomes, i - 1) == start_at(other, i - 1)
+    if outcomes[i - 1] is some(made) { start_decides(telescope, night[i - 1], from, made) }
+    if other[i - 1] is some(made) { start_decides(telescope, night[i - 1], from, made) }
+  }
+}
+
+// Where a night that's as good first differs, its start must also be among the least costly.
+proof fn wins_at(
+  telescope: Telescope,
+  parked: Pose,
+  night: [Observation],
+  outlooks: [Outlook],
+  outcomes: [Attempt?],
+  other: [Attempt?],
+  i: Int,
+) {
+  require are_outlooks_of(telescope, night, outlooks)
+  require tracks_longest(telescope, parked, night, outcomes)
+  require tracks_longest(telescope, parked, night, other)
+  require follows(telescope, parked, night, outlooks, outcomes)
+  require cost_of(parked, night, other) == cost_of(parked, night, outcomes)
+  require 0 <= i < night.size and agree_until(outcomes, other, i)
+  claim if start_at(outcomes, i) is some(start) and start_at(other, i) is some(rival) {
+    settles_tie(start, rival, standing_after(parked, night, outcomes[..i]).pose)
+  }
+
+  same_so_far(telescope, parked, night, outcomes, other, i)
+  never_rises(telescope, parked, night, outlooks, outcomes, i)
+  one_step(telescope, parked, night, outlooks, other, i)
+  never_falls(telescope, parked, night, outlooks, other, i + 1)
+}
+
 proof fn is_least(
   telescope: Telescope,
   parked: Pose,
@@ -213,7 +264,92 @@ proof fn is_least(
   require tracks_longest(telescope, parked, night, other)
   require follows(telescope, parked, night, outlooks, outcomes)
   claim cost_of(parked, night, outcomes) <= cost_of(parked, night, other)
+  claim if cost_of(parked, night, other) == cost_of(parked, night, outcomes) {
+    wins_tie(parked, night, outcomes, other)
+  }
 
   never_rises(telescope, parked, night, outlooks, outcomes, 0)
   never_falls(telescope, parked, night, outlooks, other, 0)
+  if cost_of(parked, night, other) == cost_of(parked, night, outcomes) {
+    prove every i in 0..night.size {
+      if agree_until(outcomes, other, i)
+          and start_at(outcomes, i) is some(start)
+          and start_at(other, i) is some(rival) {
+        settles_tie(start, rival, standing_after(parked, night, outcomes[..i]).pose)
+      }
+    } by {
+      wins_at(telescope, parked, night, outlooks, outcomes, other, i)
+    }
+  }
+}
+
+// Whether each start is the nearest that lasts as long, as the new rule's are.
+spec fn takes_nearest(
+  telescope: Telescope,
+  parked: Pose,
+  night: [Observation],
+  outcomes: [Attempt?],
+) -> Bool {
+  outcomes.size == night.size and every i in 0..night.size {
+    if outcomes[i] is some(made) {
+      is_nearest(telescope, night[i], standing_after(parked, night, outcomes[..i]).pose, made)
+    }
+  }
+}
+
+proof fn same_poses(
+  parked: Pose,
+  night: [Observation],
+  comparisons: [Comparison],
+  by_new: [Attempt?],
+  i: Int,
+) {
+  require by_new == comparisons.map(both => both.by_new) and 0 <= i <= comparisons.size
+  decreases i
+  claim standing_after(parked, night, by_new[..i]).pose
+    == poses_after(parked, comparisons[..i]).by_new
+
+  if i > 0 { same_poses(parked, night, comparisons, by_new, i - 1) }
+}
+
+proof fn new_rule_is_nearest(
+  telescope: Telescope,
+  parked: Pose,
+  night: [Observation],
+  comparisons: [Comparison],
+  by_new: [Attempt?],
+) {
+  require are_compared(telescope, parked, night, comparisons)
+  require by_new == comparisons.map(both => both.by_new)
+  claim tracks_longest(telescope, parked, night, by_new)
+  claim takes_nearest(telescope, parked, night, by_new)
+
+  prove every i in 0..night.size {
+    standing_after(parked, night, by_new[..i]).pose == poses_after(parked, comparisons[..i]).by_new
+  } by {
+    same_poses(parked, night, comparisons, by_new, i)
+  }
+}
+
+// Only a night with the same starts can win a tie against one that always takes the nearest.
+proof fn nearest_wins_ties(
+  telescope: Telescope,
+  parked: Pose,
+  night: [Observation],
+  outcomes: [Attempt?],
+  nearest: [Attempt?],
+  i: Int,
+) {
+  require tracks_longest(telescope, parked, night, outcomes)
+  require tracks_longest(telescope, parked, night, nearest)
+  require takes_nearest(telescope, parked, night, nearest)
+  require wins_tie(parked, night, outcomes, nearest) and 0 <= i <= night.size
+  decreases i
+  claim agree_until(outcomes, nearest, i)
+
+  if i > 0 {
+    nearest_wins_ties(telescope, parked, night, outcomes, nearest, i - 1)
+    same_so_far(telescope, parked, night, outcomes, nearest, i - 1)
+    prove start_at(outcomes, i - 1) == start_at(nearest, i - 1)
+  }
 }
