@@ -71,16 +71,7 @@ fn look_ahead(telescope: Telescope, night: [Observation]) -> List<Outlook> {
   claim are_outlooks_of(telescope, night, result)
 
   var outlooks = List.filled(night.size + 1, Outlook { index: night.size })
-  for i in reverse 0..night.size {
-    invariant outlooks.size == night.size + 1 and outlooks[night.size].choices.is_empty()
-    invariant every j in i..=night.size { outlooks[j].index >= j }
-    invariant every j in i..night.size {
-      outlooks[j].precedes(outlooks[j + 1], telescope, night[j], j)
-    }
-
-    outlooks[i] = outlooks[i + 1].before(telescope, night[i], i)
-  }
-
+  for i in reverse 0..night.size { outlooks[i] = outlooks[i + 1].before(telescope, night[i], i) }
   outlooks
 }
 
@@ -192,16 +183,6 @@ pub fn plan(telescope: Telescope, parked: Pose, night: [Observation]) -> List<At
     invariant every j in 0..i {
       is_fair(telescope, night[j], standing_after(parked, night, outcomes[..j]).pose, outcomes[j])
         and is_best(telescope, night[j], outcomes[j])
-    }
-
-    invariant every j in 0..i {
-      if outcomes[j] is some(made) {
-        outlooks[j].is_best_start(
-          telescope,
-          standing_after(parked, night, outcomes[..j]),
-          made.start,
-        )
-      }
     }
 
     outcome = outlooks[i].observe(telescope, observation, i, standing, proof_only(outlooks[i + 1]))

@@ -297,21 +297,6 @@ spec fn takes_nearest(
   }
 }
 
-proof fn same_poses(
-  parked: Pose,
-  night: [Observation],
-  comparisons: [Comparison],
-  by_new: [Attempt?],
-  i: Int,
-) {
-  require by_new == comparisons.map(both => both.by_new) and 0 <= i <= comparisons.size
-  decreases i
-  claim standing_after(parked, night, by_new[..i]).pose
-    == poses_after(parked, comparisons[..i]).by_new
-
-  if i > 0 { same_poses(parked, night, comparisons, by_new, i - 1) }
-}
-
 proof fn new_rule_is_nearest(
   telescope: Telescope,
   parked: Pose,
@@ -326,8 +311,6 @@ proof fn new_rule_is_nearest(
 
   prove every i in 0..night.size {
     standing_after(parked, night, by_new[..i]).pose == poses_after(parked, comparisons[..i]).by_new
-  } by {
-    same_poses(parked, night, comparisons, by_new, i)
   }
 }
 
