@@ -14,7 +14,8 @@ import ./tracks { Seconds }
 data Cost { breaks: Int = 0, turning: Seconds = 0 }
 Cost is Ordered
 
-// `cost` is the least that the night can cost after this start, or from the turn to it on.
+// A start, and the least that the rest of the night can cost after it. An outlook's choices leave
+// out the turn to the start, since that depends on where the telescope is. `with_turn` adds it.
 data Choice { start: Pose, cost: Cost }
 
 // The next observation that's within reach, at some point in the night, with each start that tracks
@@ -26,7 +27,8 @@ data Outlook { index: Size, target: Text = "", choices: List<Choice> = [] }
 fn Outlook.best(self, telescope: Telescope, from: Standing) -> Choice? {
   claim (result is none) == @choices.is_empty()
   claim if result is some(best) {
-    any choice in @choices { choice.start == best.start }
+    best.cost.exact() == @least_cost(telescope, from)
+      and @is_best_start(telescope, from, best.start)
   }
 
   is_sequence = from.target == @target
@@ -56,7 +58,7 @@ fn Outlook.before(self, telescope: Telescope, observation: Observation, index: S
   claim result.precedes(self, telescope, observation, index)
 
   courses = telescope.longest_courses(observation)
-  if courses.is_empty() { return self }
+  if courses.is_empty() { return self }  // It's out of reach, and so is passed over.
   target = observation.target
   choices = courses.map(course => Choice {
     start: course.start,
