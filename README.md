@@ -1,6 +1,6 @@
 # Which Way to Turn the Telescope
 
-A telescope can turn somewhat more than a full circle, so some directions can be reached in two ways. `which-way` looks at each exposure's whole track, and chooses where to start the mount and the camera's rotator so that neither runs into its cable limit. It compares that with the observatory's older C function, legacy/shortest_turn.c, which takes the shorter turn.
+A telescope can turn somewhat more than a full circle, so some directions can be reached in two ways. `which-way` looks at each exposure's whole track, and chooses where to start the mount and the camera's rotator so that neither runs into its cable limit. It compares that with the observatory's older C function, legacy/shortest_turn.c, which takes the shorter turn. With `--plan`, it also plans the whole night, to keep sequences of frames unbroken.
 
 ## Running it
 Building needs a C compiler. Keep the folder tmp/which-way.foreign, which has the C, beside the program.
@@ -34,9 +34,49 @@ Extra turning time: 47.292 s
 
 Mount and Rotator are the positions to start from, and Turning is the time to get there, with both axes turning at once at their given speeds. If no start can finish, the new rule takes one that lasts longest, and its row says how long. A target that an axis can't face at its first row is "out of reach". It's skipped even if it comes within reach later, and its whole exposure counts as lost. The extra turning time is the new rule's total less the old one's, so it can be negative.
 
-A step between two rows is too fast for an axis if its angle is more than that axis's speed times the step's time. One at just that speed is fine. Under both rules, tracking ends at the row that begins the first such step, even at 0 s, unless a cable limit ends it sooner. The report then says "stops after 590 s, too fast for the mount", or "for the rotator", or "for both axes" if that step is too fast for both. If a limit would end tracking at the same time, it isn't named, since unwinding wouldn't help. The exposure counts as interrupted.
+A step between two rows is too fast for an axis if its angle is more than that axis's speed times the step's time. One at just that speed is fine. Under every rule, tracking ends at the row that begins the first such step, even at 0 s, unless a cable limit ends it sooner. The report then says "stops after 590 s, too fast for the mount", or "for the rotator", or "for both axes" if that step is too fast for both. If a limit would end tracking at the same time, it isn't named, since unwinding wouldn't help. The exposure counts as interrupted.
 
 It exits with 0 after any report, 2 for bad input, 3 if the report couldn't be written, and 1 if the C function gave an impossible answer. If the C crashes, or answers with an angle beyond ±3600°, it stops with 101 and prints no report.
+
+## Planning the whole night
+The new rule looks at one exposure at a time, so it may have to unwind between two frames of one target. `--plan`, before or after the files, adds a third rule that knows the whole list. Here the first frame goes from 250° to 260°, and the second from 262° to 275°, past the mount's limit.
+
+    tmp/which-way --plan demo/telescope.json demo/sequence.csv
+
+```text
+#  Target   Exposure  Rule  Mount  Rotator  Turning  Tracking
+1  WASP-12     600 s  old    250°       0°     35 s  finishes
+                      new    250°       0°     35 s  finishes
+                      plan  -110°       0°    145 s  finishes
+2  WASP-12     600 s  old    262°       0°      1 s  stops after 369.23 s, at the mount's limit
+                      new    -98°       0°    179 s  finishes (interruption avoided) (sequence break)
+                      plan   -98°       0°      1 s  finishes (interruption avoided)
+
+                 Old rule  New rule   Plan
+Finished                1         2      2
+Interrupted             1         0      0
+Out of reach            0         0      0
+Exposure lost    230.77 s       0 s    0 s
+Turning              36 s     214 s  146 s
+Sequence breaks         0         1      0
+
+Interruptions avoided: 1
+Extra turning time: 178 s
+Turning saved by the plan: 68 s
+```
+
+An observation has a **sequence break** if it has exactly the same target name as the one before it, and either axis turns more than 180° to its start. Exactly 180° isn't a break, and two axes that both turn that far make one. Observations that are out of reach are passed over, and interrupted ones count like any other. Breaks are only shown with `--plan`, and then for all three rules.
+
+The plan keeps the list's order, begins parked, and doesn't turn back to park. Each of these only settles what those above it leave open:
+
+1. Each start lasts as long as any start for that observation can.
+2. The night has the fewest sequence breaks, even if that takes more turning.
+3. The night has the least total turning time. Both axes turn at once, so one can sometimes go the long way at no cost.
+4. Where two equal plans first differ, it takes the mount start that's nearer to where the mount was, and then the lower. If those are the same, it does likewise for the rotator.
+
+The turning saved is the new rule's total less the plan's, so it's negative if avoiding a break took more turning.
+
+The plan is exact, however far ahead the reason for a choice lies. Its time grows with the list's length, and with the square of the number of ways to start an observation. A run takes about a second for 100,000 observations on the demo telescope, or for 600 with both axes' limits at ±3600°.
 
 ## Its input
 **The telescope** is JSON. For each axis, it has the limits, the speed in degrees a second, and where the night starts. An axis may touch a limit.
@@ -78,12 +118,19 @@ These hold for every telescope and every list.
 - No start that lasts as long is nearer, on either axis, to where the new rule left the telescope. Of two that are as near, it takes the lower.
 - It never tracks a target for less time than the old rule does.
 
-**Both rules, for each observation of a night**
+**The plan's choices**
+- Each start lasts as long as any can, so it tracks each target for just as long as the new rule does.
+- No other choice of starts that tracks as long has fewer sequence breaks, or as few and less turning. That includes the new rule's.
+- If another is as good, the plan has the start that point 4 above asks for, where they first differ.
+- If the new rule's night is as good, the plan has the same starts.
+
+**All three rules, for each observation of a night**
 - Each chosen position is within its limits, and is the requested direction plus a whole number of turns. A target is skipped only if there's no such position.
 - In every millisecond of the tracking time that's given, both axes are within their limits, and neither has to turn faster than its speed.
 - If that time is less than the exposure, the track is called too fast for just the axes that couldn't keep up for a millisecond more. If both could, the axes whose limits are named, and no others, would by then be past a limit.
 - The telescope is left within its limits, and where its tracks had got to when tracking ended. Between two samples, that's rounded toward the earlier one, by less than a millionth of a degree. Each axis could have turned there from its start in the tracking time.
 - The turning time is the fewest milliseconds in which both axes can get to the start, from where that same rule left them, or from where they were parked.
+- It's found to have a sequence break just when it has one, as that's defined above.
 - Each old choice is what the C function answered when it was given that axis's limits, the requested direction, and where the old rule left the axis.
 
 **The totals**
@@ -99,7 +146,8 @@ These are only tested:
 - That the C function takes the shorter turn.
 - Turning the text of the two files into numbers.
 - That a list is accepted, with no row lost or changed, when two of its other columns have the same name. Its header is rewritten first.
-- That the command passes what it read to the comparison, and prints each result in the right place.
+- Counting the sequence breaks that were found, and the subtraction that gives the turning saved by the plan.
+- That the command passes what it read to the comparison and the plan, and prints each result in the right place.
 - Error messages and exit codes.
 
-Generated nights are compared with two models, each of which tries every start. One, in src/nights.tests, has round angles and so many ties, and moves the telescope a second at a time. The other, src/model.tests, has odd angles and speeds, uneven samples, and steps with just enough time or a millisecond too little. It writes both files, and predicts where each exposure ends and every word of the command's report, totals included.
+Generated nights are compared with two models, each of which tries every start. One, in src/nights.tests, has round angles and so many ties, and moves the telescope a second at a time. The other, src/model.tests, has odd angles and speeds, uneven samples, and steps with just enough time or a millisecond too little. It writes both files, and predicts where each exposure ends and every word of the command's report, totals included. For `--plan`, it tries every plan. So does src/plans.tests, on round angles with up to three starts for each axis.
