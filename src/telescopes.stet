@@ -1,4 +1,5 @@
-// The new rule, which chooses a start for both axes by looking at the whole exposure.
+// The new rule, which chooses a start for both axes by looking at the whole exposure. This also
+// lists the starts that last just as long, for the plan to choose among.
 import ./angles { Angle }
 import ./axes { Axis, is_preferred }
 import ./tracks { Elapsed, Seconds, Track }
