@@ -1,11 +1,15 @@
 # Notes
 
 ## Open questions
-There are none.
+**May the CSV's `tracking` be rounded up past a cable limit?** The ticket for `--csv` says to round it to the nearest second, but the control system tracks for as long as it's told. An exposure that meets a limit after 66.666 s would be given 67, which breaks rule 2. So rule 2 is kept, and `tracking` is rounded down in just two cases:
+- The exposure stops early, at a limit or at a step that's too fast.
+- It finishes, but an axis would pass a limit in the added part of a second. The list says nothing of that time, so each axis is taken to keep turning as in its last step.
+
+If the control system stops at a limit by itself, these could be rounded to the nearest too.
 
 ## Rules that must always hold
 1. The telescope points where I asked: each chosen position is the requested direction plus a whole number of turns, on the mount and on the rotator.
-2. Neither axis is sent past a limit, at the start or for as long as I'm told that tracking can last. For that long, neither has to turn faster than its speed.
+2. Neither axis is sent past a limit, at the start or for as long as I'm told that tracking can last. For that long, neither has to turn faster than its speed. That goes for the CSV's whole seconds too.
 3. If any starting choice can finish my exposure, one of those is chosen.
 4. If none can, I'm told how long tracking can last, and no other choice would last longer.
 5. The telescope never goes the long way round for nothing, such as to avoid a limit that tracking would never reach.
@@ -14,6 +18,8 @@ There are none.
 8. The plan never gives up tracking for anything: it points where I asked, stays within the limits and speeds, and tracks each target for just as long as the new rule does.
 9. No other choice of starts that tracks as long has fewer sequence breaks than the plan, or as few and less turning.
 10. The plan never goes the long way round for nothing. If the new rule's night is as good, the plan's choices are the same as its.
+11. In the CSV, every observation has exactly one row, with just the starts that the report gives it under that rule.
+12. A program that reads the CSV gets each target's name back unchanged.
 
 ## Other rules
 - The old rule is the shorter of the turns that end within the limits, so it can only be caught out while tracking.
@@ -26,6 +32,9 @@ There are none.
 - The plan puts tracking first, then the fewest sequence breaks, and then the least turning, with no turn back to park. Of two equal plans, it takes the one that's nearer where they first differ, judging by the mount before the rotator.
 - Names are compared as they're read, without the spaces around them, and capitals matter. So "M42" and "m42" aren't one sequence.
 - The plan adds up turning times as the report shows them, each rounded up to a millisecond. Saving one millisecond is reason enough for another start.
+- The CSV's times are rounded from the report's, so a turn of 2.4995 s is 2.5 s there and 3 in the CSV. The next turn is still timed from where the report's tracking ends.
+- A name in the CSV is as it was read, without the spaces around it. Its control characters are kept, though the report replaces them, and a lone carriage return counts as a line break.
+- The C function is still asked with `--csv`, so an impossible answer from it stops the CSV as it does the report.
 - An observation may have just one row. It's a pointing with no exposure, and counts as finished.
 - A list with no observations is refused, and so is a target with no name.
 - Other columns in the list are ignored, even if their names repeat. A needed column that's given twice is refused.
