@@ -150,6 +150,18 @@ fn Axis.time_at_limit(self, start: Angle, from: Point, to: Point) -> Elapsed {
   from.time + Seconds.units((to.time - from.time).units * room.units / step.abs().units)
 }
 
+// Whether the axis would be within its limits at a time past the end of a track that it finishes,
+// if it kept turning as in the last step.
+pub fn Axis.can_carry_on(self, track: Track, start: Angle, time: Elapsed) -> Bool {
+  require track.duration() < time and @allows(start + track.last().offset)
+
+  [.., from, to] = track.points else return true
+  position = start + to.offset
+  step = to.offset - from.offset
+  room = if step > 0 { @high - position } else { position - @low }
+  step.abs().units * (time - to.time).units <= room.units * (to.time - from.time).units
+}
+
 // Returns the longest that any start stays within the limits, or none if there's no start.
 pub fn Axis.longest_within_limits(self, track: Track) -> Elapsed? {
   claim every start: Angle {

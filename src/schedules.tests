@@ -1,0 +1,52 @@
+import ./angles { Angle }
+import ./attempts { attempt }
+import ./helpers { telescope }
+import ./telescopes { Pose }
+import ./tracks { Track }
+
+// Returns the whole seconds for an exposure that starts at its first sample's two positions.
+fn seconds_for(samples: [(Elapsed, Angle, Angle)]) -> Int {
+  start = Pose { mount: samples[0].1, rotator: samples[0].2 }
+  var observation = Observation {
+    target: "Vega",
+    mount: Track.new(start.mount),
+    rotator: Track.new(start.rotator),
+  }
+
+  for (time, mount, rotator) in samples[1..] {
+    observation = observation.extended(time, mount, rotator)
+  }
+
+  tracking_seconds(telescope, observation, attempt(telescope, observation, start, start))
+}
+
+test "a finished exposure is rounded to the nearest second, with a half going up" {
+  expect seconds_for([(0, 10, 0)]) == 0
+  expect seconds_for([(0, 10, 0), (0.5, 10.5, 0)]) == 1
+  expect seconds_for([(0, 10, 0), (30.499, 11, 0)]) == 30
+  expect seconds_for([(0, 10, 0), (30.5, 11, 0)]) == 31
+  expect seconds_for([(0, -270, 0), (999_999.5, -269, 0)]) == 1_000_000
+}
+
+test "an exposure that stops is never rounded up" {
+  expect seconds_for([(0, 250, 0), (100, 280, 0)]) == 66
+  expect seconds_for([(0, 0, -190), (100, 0, -200.000001)]) == 99
+  expect seconds_for([(0, 269.999, 0), (1, 270.001, 0)]) == 0
+  expect seconds_for([(0, 100, 0), (590.5, 110, 0), (600, 200, 0)]) == 590
+  expect seconds_for([(0, 100, 0), (590.5, 110, 0), (590.6, 111, 0)]) == 590
+  expect seconds_for([(0, 260, 0), (100, 280, 0)]) == 50
+}
+
+test "a finished exposure isn't rounded up past a limit, though it may touch one" {
+  expect seconds_for([(0, 259.5, 0), (10.5, 270, 0)]) == 10
+  expect seconds_for([(0, 259, 0), (10.5, 269.5, 0)]) == 11
+  expect seconds_for([(0, 259.000001, 0), (10.5, 269.500001, 0)]) == 10
+  expect seconds_for([(0, 0, -189), (10.5, 0, -199.5)]) == 11
+  expect seconds_for([(0, 0, -189.000001), (10.5, 0, -199.500001)]) == 10
+}
+
+test "only the last step says where an axis goes after the exposure" {
+  expect seconds_for([(0, 260, 0), (10, 270, 0), (10.5, 270, 0)]) == 11
+  expect seconds_for([(0, 260, 0), (10, 270, 0), (10.5, 269.999, 0)]) == 11
+  expect seconds_for([(0, 269, 0), (10, 269, 0), (10.5, 269.6, 0)]) == 10
+}
