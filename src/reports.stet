@@ -86,4 +86,4 @@ fn count(breaks: [Bool]) -> Text { "{breaks.count(is_break => is_break)}" }
 
 fn seconds(time: Seconds) -> Text { "{number(time)} s" }
 
-fn number<D: Decimal>(value: D) -> Text { value.text().without_trailing_zeros() }
+pub fn number<D: Decimal>(value: D) -> Text { value.text().without_trailing_zeros() }

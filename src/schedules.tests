@@ -1,6 +1,6 @@
 import ./angles { Angle }
 import ./attempts { attempt }
-import ./helpers { telescope }
+import ./helpers { frame, telescope }
 import ./telescopes { Pose }
 import ./tracks { Track }
 
@@ -49,4 +49,56 @@ test "only the last step says where an axis goes after the exposure" {
   expect seconds_for([(0, 260, 0), (10, 270, 0), (10.5, 270, 0)]) == 11
   expect seconds_for([(0, 260, 0), (10, 270, 0), (10.5, 269.999, 0)]) == 11
   expect seconds_for([(0, 269, 0), (10, 269, 0), (10.5, 269.6, 0)]) == 10
+}
+
+// Returns the CSV for pointing at these targets in turn, each from 5° away.
+fn pointings(names: [Text]) -> Text {
+  night = names.map(name => frame(name, [5], [0]))
+  outcomes = night.map(
+    observation => some(
+      attempt(telescope, observation, Pose { mount: 0, rotator: 0 }, Pose { mount: 5, rotator: 0 })
+    )
+  )
+  schedule(telescope, night, outcomes)
+}
+
+test "a name is quoted if it holds a comma, a double quote or a line break" {
+  (name, cell) = each(
+    ("M31, core", `"M31, core"`),
+    (`The "Eyes"`, `"The ""Eyes"""`),
+    ("a\nb", "\"a\nb\""),
+    ("a\rb", "\"a\rb\""),
+    ("a\r\nb", "\"a\r\nb\""),
+  )
+  expect pointings([name]) == "{header}1,{cell},5,0,3,0,finishes\n"
+}
+
+test "no other name is quoted or changed" {
+  name = each("η Car", "=1+1", "-5", "007", "a;b\tc", "a\x1b[2J", `\.`, "\u{feff}M42")
+  expect pointings([name]) == "{header}1,{name},5,0,3,0,finishes\n"
+}
+
+// There are few of these, so that they often meet.
+table Piece | text: Str {
+  letter    | "a"
+  space     | " "
+  comma     | ","
+  quote     | `"`
+  line_feed | "\n"
+  carriage  | "\r"
+  mark      | "\u{feff}"
+}
+
+test "a reader gets every name back" (spellings: List<(List<Piece>, Text)>) {
+  names = spellings.map(((pieces, rest)) => pieces.map(piece => piece.text).join("") + rest)
+  rows = csv.rows(pointings(names), ',')
+  expect rows.size == names.size + 1
+  for i, name in names {
+    expect rows[i + 1] == ["{i + 1}", name, "5", "0", "3", "0", "finishes"]
+  }
+}
+
+test "a target that's out of reach has no starts or times" {
+  expect schedule(telescope, [frame("Far, far", [0], [0])], [none])
+    == "{header}1,\"Far, far\",,,,,out of reach\n"
 }
