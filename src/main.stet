@@ -1,6 +1,6 @@
-// which-way [--plan] TELESCOPE [NIGHT]
+// which-way [--plan] [--csv] TELESCOPE [NIGHT]
 //
-// Reads the two files, compares the rules over the night, and prints the report.
+// Reads the two files, compares the rules over the night, and prints the report or the CSV.
 import cli
 import io
 import system
@@ -8,12 +8,14 @@ import ./inputs
 import ./nights
 import ./plans
 import ./reports
+import ./schedules
 
 // Chooses which way to turn a telescope, and compares that with taking the shortest turn.
 data Options {
   telescope: cli.File,  // JSON with each axis's low, high, speed and parked position
   night: cli.File?,     // CSV with target, seconds, azimuth and rotator (default: standard input)
   plan: Bool,           // also plan the whole night, and show each rule's sequence breaks
+  csv: Bool,            // print just the new rule's choices, or the plan's, for the control system
 }
 
 Options is cli.Cli { telescope as "TELESCOPE", night as "NIGHT" }
@@ -61,7 +63,14 @@ fn run(options: Options) {
     none
   }
 
-  io.with_stdout(print => print(reports.report(comparisons, planned))) catch e {
+  output = if options.csv {
+    outcomes = planned?.by_plan else comparisons.map(both => both.by_new)
+    schedules.schedule(telescope, night, outcomes)
+  } else {
+    reports.report(comparisons, planned)
+  }
+
+  io.with_stdout(print => print(output)) catch e {
     fail Failure { cause: :output, message: "the report is incomplete: {e}" }
   }
 }

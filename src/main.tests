@@ -8,6 +8,7 @@ const demo_telescope: Str = embed "../demo/telescope.json"
 const demo_night: Str = embed "../demo/night.csv"
 const demo_report: Str = embed "../demo/report.txt"
 const demo_plan: Str = embed "../demo/plan.txt"
+const demo_choices: Str = embed "../demo/choices.csv"
 
 fn with_tool(scene: fn()) {
   files = [("telescope", demo_telescope), ("night", demo_night)]
@@ -533,6 +534,134 @@ test "a turn of exactly 180° isn't a break, and a millionth of a degree more is
   expect_plan(list, report, parked: 0)
 }
 
+test "--csv may come before, between or after the files" with scenarios {
+  arguments = each("--csv telescope night", "telescope --csv night", "telescope night --csv")
+  with_tool(() => {
+    expect run_command(arguments) == CommandResult { stdout: demo_choices }
+  })
+}
+
+fn expect_csv(arguments: Str, list: Str, rows: Str) {
+  stdout = "number,target,mount,rotator,turning,tracking,outcome\n{rows}"
+  with_tool(() => {
+    write_file("narrow", demo_telescope.replace(`-270, "high": 270`, `0, "high": 300`))
+    expect run_command(arguments, input: list) == CommandResult { stdout }
+  })
+}
+
+const demo_sequence: Str = embed "../demo/sequence.csv"
+
+test "the CSV has the new rule's choices" with scenarios {
+  expect_csv("telescope --csv", demo_sequence, """
+    1,WASP-12,250,0,35,600,finishes
+    2,WASP-12,-98,0,179,600,finishes
+
+    """)
+}
+
+test "with --plan, the CSV has the plan's choices" with scenarios {
+  expect_csv("--plan telescope --csv", demo_sequence, """
+    1,WASP-12,-110,0,145,600,finishes
+    2,WASP-12,-98,0,1,600,finishes
+
+    """)
+}
+
+test "the CSV's times are rounded, and its starts aren't" with scenarios {
+  list = """
+    target,seconds,azimuth,rotator
+    A,0,185,0
+    B,0,189.998,0.000001
+    C,0,190.996,-0.5
+    D,0,198.5,359.5
+    D,30.25,199,359.5
+
+    """
+  expect_csv("--csv telescope", list, """
+    1,A,185,0,3,0,finishes
+    2,B,189.998,0.000001,2,0,finishes
+    3,C,190.996,-0.5,0,0,finishes
+    4,D,198.5,-0.5,4,30,finishes
+
+    """)
+}
+
+test "the CSV says which exposures stop, and which are out of reach" with scenarios {
+  list = """
+    target,seconds,azimuth,rotator
+    Edge,0,290,10
+    Edge,600,303.5,12
+    Gap,0,330,0
+    Gap,60,331,0
+    Zenith,0,100,0
+    Zenith,590,110,5
+    Zenith,600,200,5
+    Limit,0,300,5
+    Limit,60,301,5
+
+    """
+  expect_csv("--csv narrow", list, """
+    1,Edge,290,10,55,444,stops
+    2,Gap,,,,,out of reach
+    3,Zenith,100,0,100,590,stops
+    4,Limit,300,5,95,0,stops
+
+    """)
+}
+
+test "the CSV quotes just the names that need it" with scenarios {
+  list = """
+    target,seconds,azimuth,rotator
+    "M31, core",0,170,0
+    "M31, core",60,171,0
+    "The ""Eyes""\",0,175,4
+    η Car,0,181,4
+    +41 1234,0,183,4
+
+    """
+  expect_csv("--csv --plan telescope", list, """
+    1,"M31, core",170,0,5,60,finishes
+    2,"The ""Eyes""\",175,4,2,0,finishes
+    3,η Car,181,4,3,0,finishes
+    4,+41 1234,183,4,1,0,finishes
+
+    """)
+}
+
+test "the CSV never has the control system track past a limit" with scenarios {
+  list = """
+    target,seconds,azimuth,rotator
+    Stops,0,280,0
+    Stops,100,310,0
+    Touches,0,290,0
+    Touches,60.5,300,0
+    Clear,0,280,0
+    Clear,60.5,290,0
+
+    """
+  expect_csv("--csv narrow", list, """
+    1,Stops,280,0,50,66,stops
+    2,Touches,290,0,5,60,finishes
+    3,Clear,280,0,10,61,finishes
+
+    """)
+}
+
+test "the CSV's names are as they were read, even those that the report changes" with scenarios {
+  list = "target,seconds,azimuth,rotator\r\n \u{feff}A\x1b ,0,180,0\r\n\"B\r\nC\",0,180,0\r\n"
+  rows = "1,\u{feff}A\x1b,180,0,0,0,finishes\n2,\"B\r\nC\",180,0,0,0,finishes\n"
+  expect_csv("--csv telescope", list, rows)
+}
+
+test "a bad row prints none of the CSV, not even its header" with scenarios {
+  list = "target,seconds,azimuth,rotator\nA,0,10,0\nA,60,11,0\nB,0,20,0\nB,600,200,0\n"
+  reason = "a direction is opposite the one before, so add a row between them to say which way"
+  with_tool(() => {
+    expect run_command("--csv telescope", input: list)
+      == refusal("standard input: line 5: {reason}")
+  })
+}
+
 test "the whole report agrees with a model" (night: model.Night) with scenarios {
   has_plan = each(false, true)
   arguments = if has_plan { "generated --plan" } else { "generated" }
@@ -558,7 +687,7 @@ test "bad input is named, and no report is printed" with scenarios {
 }
 
 test "an impossible answer from the C function stops the report" with scenarios {
-  arguments = each("telescope night", "telescope night --plan")
+  arguments = each("telescope night", "telescope night --plan", "telescope night --csv")
   OldRule.shortest_turn.answer_next(none)
   with_tool(() => {
     expect run_command(arguments) == CommandResult {
@@ -568,11 +697,12 @@ test "an impossible answer from the C function stops the report" with scenarios 
   })
 }
 
-test "--plan changes no error or exit code" with scenarios {
+test "--plan and --csv change no error or exit code" with scenarios {
+  options = each("--plan", "--csv", "--plan --csv")
   arguments = each("", "telescope x", "night night", "telescope telescope", "telescope night x")
   with_tool(() => {
     refused = run_command(arguments)
-    expect refused.exit_code == 2 and run_command("--plan {arguments}") == refused
+    expect refused.exit_code == 2 and run_command("{options} {arguments}") == refused
   })
 }
 

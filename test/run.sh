@@ -18,8 +18,11 @@ expect_exit() {
 diff "$demo/report.txt" report
 "$PROGRAM" "$demo/telescope.json" "$demo/night.csv" --plan > report
 diff "$demo/plan.txt" report
+"$PROGRAM" --csv "$demo/telescope.json" "$demo/night.csv" > choices
+diff "$demo/choices.csv" choices
 
 expect_exit 2 "$PROGRAM" "$demo/telescope.json" missing
 if [ -w /dev/full ]; then
   expect_exit 3 "$PROGRAM" "$demo/telescope.json" "$demo/night.csv" > /dev/full
+  expect_exit 3 "$PROGRAM" --csv "$demo/telescope.json" "$demo/night.csv" > /dev/full
 fi
