@@ -673,6 +673,16 @@ test "the whole report agrees with a model" (night: model.Night) with scenarios 
   })
 }
 
+test "the whole CSV agrees with a model" (night: model.Night) with scenarios {
+  has_plan = each(false, true)
+  arguments = if has_plan { "generated --csv --plan" } else { "generated --csv" }
+  with_tool(() => {
+    write_file("generated", night.telescope_file())
+    expect run_command(arguments, input: night.list_file())
+      == CommandResult { stdout: night.choices_file(has_plan) }
+  })
+}
+
 test "bad input is named, and no report is printed" with scenarios {
   with_tool(() => {
     expect run_command("telescope x") == refusal("x: no such file or folder")

@@ -1,6 +1,6 @@
-// A model of the whole command, from its two files to the words of its report. It shares no code
-// with the program. Angles are in millionths of a degree and times are in milliseconds, and where
-// the program divides, the model searches.
+// A model of the whole command, from its two files to the words of its report or its CSV. It shares
+// no code with the program. Angles are in millionths of a degree and times are in milliseconds, and
+// where the program divides, the model searches.
 
 const hour = 30_000_000
 const turn = 360_000_000
@@ -334,3 +334,37 @@ pub fn Night.report_lines(self, has_plan: Bool) -> List<Text> {
 }
 
 fn columns(runs: [Run], cell: fn(Run) -> Text) -> Text { runs.map(cell).join(" ") }
+
+fn nearest_second(milliseconds: Int) -> Int {
+  last_passing(0, milliseconds, whole => whole * 1000 - 500 <= milliseconds)
+}
+
+// Whether tracking can last this long. Past the end of an exposure, its last step carries on.
+fn Night.can_track(self, target: Target, way: Way, time: Int) -> Bool {
+  if time <= way.tracked { return true }
+  if way.reason is not none { return false }
+  step = target.steps.last() else return true
+  @mount.holds(way.end.mount, step.mount, @gap(step), time - way.tracked)
+    and @rotator.holds(way.end.rotator, step.rotator, @gap(step), time - way.tracked)
+}
+
+// Returns all that --csv prints.
+pub fn Night.choices_file(self, has_plan: Bool) -> Text {
+  ways = if has_plan { @best_plan() } else { @choices().map(both => both.1) }
+  var file = "number,target,mount,rotator,turning,tracking,outcome\n", run = Run { pose: @parked() }
+  for i, target in @targets {
+    turning = nearest_second(run.observe(self, target, ways[i]).time)
+    file.add("{i + 1},M{target.name},")
+    way = ways[i] else {
+      file.add(",,,,out of reach\n")
+      continue
+    }
+
+    tracking =
+      last_passing(0, nearest_second(way.tracked), whole => @can_track(target, way, whole * 1000))
+    file.add("{degrees(way.start.mount)},{degrees(way.start.rotator)},{turning},{tracking},")
+    file.add(if way.reason is none { "finishes\n" } else { "stops\n" })
+  }
+
+  file
+}

@@ -61,3 +61,16 @@ awk 'BEGIN {
 }' | "$PROGRAM" --plan widest > report
 expect_line " plan -2520° 2520° 1260 s finishes"
 expect_line "Sequence breaks 7 7 0"
+
+# The CSV for 100,000 observations whose names need quotes. Each lasts 66.666 s from its only start.
+echo '{"mount": {"low": 0, "high": 270, "speed": 2, "parked": 270}, "rotator": '"$axis}" > narrow
+awk 'BEGIN {
+  print "target,seconds,azimuth,rotator"
+  for (i = 1; i <= 100000; i++) printf "\"M, %d\",0,250,0\n\"M, %d\",100,280,0\n", i, i
+}' > list
+awk 'BEGIN {
+  print "number,target,mount,rotator,turning,tracking,outcome"
+  for (i = 1; i <= 100000; i++) printf "%d,\"M, %d\",250,0,10,66,stops\n", i, i
+}' > expected
+"$PROGRAM" --csv narrow list | cmp expected -
+"$PROGRAM" --csv --plan narrow list | cmp expected -
