@@ -150,10 +150,19 @@ fn Axis.time_at_limit(self, start: Angle, from: Point, to: Point) -> Elapsed {
   from.time + Seconds.units((to.time - from.time).units * room.units / step.abs().units)
 }
 
-// Whether the axis would be within its limits at a time past the end of a track that it finishes,
-// if it kept turning as in the last step.
+// Whether the axis is within its limits at every millisecond past a track's end, up to `end`, if it
+// keeps turning as in the last step.
+pub spec fn Axis.is_within_beyond(self, track: Track, start: Angle, end: Elapsed) -> Bool {
+  [.., from, to] = track.points else return true
+  every time: Elapsed {
+    if to.time < time <= end { @is_within_at(start, from, to, time) }
+  }
+}
+
+// Whether the axis could keep turning until a time past the end of a track that it finishes.
 pub fn Axis.can_carry_on(self, track: Track, start: Angle, time: Elapsed) -> Bool {
   require track.duration() < time and @allows(start + track.last().offset)
+  claim result == @is_within_beyond(track, start, time)
 
   [.., from, to] = track.points else return true
   position = start + to.offset
