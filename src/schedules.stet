@@ -6,24 +6,80 @@ import ./reports { number }
 import ./telescopes { Observation, Pose, Telescope }
 import ./tracks { Elapsed, Seconds }
 
-const header = "number,target,mount,rotator,turning,tracking,outcome\n"
+const columns: List<Text> = [
+  "number", "target", "mount", "rotator", "turning", "tracking", "outcome",
+]
 
-// Whether this comes of a start that lasts as long as any can, as the new rule's and the plan's do.
+const byte_order_mark = "\u{feff}"
+
+// Whether this comes of a start that lasts as long as any can, as the new rule's and the plan's do,
+// and its times are possible ones.
 spec fn is_longest(telescope: Telescope, observation: Observation, outcome: Attempt?) -> Bool {
   is_best(telescope, observation, outcome)
-    and if outcome is some(made) { made.tracked <= observation.exposure() }
+    and if outcome is some(made) { made.tracked <= observation.exposure() and made.turning >= 0 }
+}
+
+// Whether these cells say what comes of the observation that has this number.
+spec fn is_row_for(
+  row: [Text],
+  telescope: Telescope,
+  row_number: Int,
+  observation: Observation,
+  outcome: Attempt?,
+) -> Bool {
+  if row.size != columns.size or row[0] != "{row_number}" or row[1] != observation.target {
+    return false
+  }
+
+  made = outcome else return row[2..] == ["", "", "", "", "out of reach"]
+  row[2] == number(made.start.mount)
+    and row[3] == number(made.start.rotator)
+    and row[4] == "{nearest_second(made.turning)}"
+    and row[5] == "{safe_seconds(telescope, observation, made)}"
+    and row[6] == if made.tracked == observation.exposure() { "finishes" } else { "stops" }
+}
+
+spec fn are_rows_for(
+  rows: [List<Text>],
+  telescope: Telescope,
+  night: [Observation],
+  outcomes: [Attempt?],
+) -> Bool {
+  rows.size == night.size + 1
+    and outcomes.size == night.size
+    and rows[0] == columns
+    and every i in 0..night.size {
+      is_row_for(rows[i + 1], telescope, i + 1, night[i], outcomes[i])
+    }
+}
+
+// Whether the text is well-formed CSV, with just these rows.
+spec fn reads_as(text: [u8], rows: [List<Text>]) -> Bool {
+  csv.is_table(text, ',', columns.size) and csv.has_same_cells(rows, csv.table_of(text, ','))
 }
 
 pub fn schedule(telescope: Telescope, night: [Observation], outcomes: [Attempt?]) -> Text {
   require outcomes.size == night.size
   proved require every i in 0..night.size { is_longest(telescope, night[i], outcomes[i]) }
 
-  var text: Text = header
-  for i, observation in night {
-    add_line(edit text, cells(telescope, i + 1, observation, outcomes[i]))
+  // A reader finds the header, a row for each observation in turn, and nothing else.
+  claim if every observation in night { not observation.target.starts_with(byte_order_mark) } {
+    any rows: List<List<Text>> {
+      reads_as(result, rows) and are_rows_for(rows, telescope, night, outcomes)
+    }
   }
 
-  text
+  write(rows_for(telescope, night, outcomes))
+}
+
+fn rows_for(telescope: Telescope, night: [Observation], outcomes: [Attempt?]) -> List<List<Text>> {
+  require outcomes.size == night.size
+  proved require every i in 0..night.size { is_longest(telescope, night[i], outcomes[i]) }
+  claim are_rows_for(result, telescope, night, outcomes)
+
+  var rows: List<List<Text>> = [columns]
+  for i, observation in night { rows.push(cells(telescope, i + 1, observation, outcomes[i])) }
+  rows
 }
 
 fn cells(
@@ -33,6 +89,7 @@ fn cells(
   outcome: Attempt?,
 ) -> List<Text> {
   proved require is_longest(telescope, observation, outcome)
+  claim is_row_for(result, telescope, row_number, observation, outcome)
 
   made = outcome else return ["{row_number}", observation.target, "", "", "", "", "out of reach"]
   [
@@ -46,13 +103,43 @@ fn cells(
   ]
 }
 
-// The CSV library also quotes a name for beginning with a byte-order mark, which is no reason here.
-fn add_line(edit text: Text, row: [Text]) {
-  name = row[1]
-  if name.starts_with("\u{feff}") and not name.bytes.any(byte => byte is ',' | '"' | '\r' | '\n') {
-    text.add("{row.join(",")}\n")
-  } else {
-    csv.add_exact_row(edit text, row, ',', :lf)
+spec fn lines_of(rows: [List<Text>]) -> [u8] {
+  rows.flat_map(row => csv.format_row(row, row.size, ',') + "\n")
+}
+
+fn write(rows: [List<Text>]) -> Text {
+  proved require every row in rows { row.size == columns.size }
+  claim if every row in rows { not row[1].starts_with(byte_order_mark) } { reads_as(result, rows) }
+
+  var text = ""
+  for i, row in rows {
+    invariant if every each in rows { not each[1].starts_with(byte_order_mark) } {
+      text == lines_of(rows[..i])
+    }
+
+    // The CSV library would also quote a name just for beginning with a byte-order mark.
+    name = row[1]
+    if name.starts_with(byte_order_mark)
+        and not name.bytes.any(byte => byte is ',' | '"' | '\r' | '\n') {
+      text.add("{row.join(",")}\n")
+    } else {
+      csv.add_exact_row(edit text, row, ',', :lf)
+    }
+  }
+
+  proof lines_read_back(rows)
+  text
+}
+
+proof fn lines_read_back(rows: [List<Text>]) {
+  require every row in rows { row.size == columns.size }
+  claim reads_as(lines_of(rows), rows)
+
+  if rows.size > 0 {
+    lines_read_back(rows[1..])
+    prove lines_of(rows) == csv.format_row(rows[0], rows[0].size, ',') + "\n" + lines_of(rows[1..])
+    csv.row_round_trip(rows[0], ',', "\n", lines_of(rows[1..]), false)
+    csv.table_splits_at_first_record(rows[0], lines_of(rows), ',')
   }
 }
 
@@ -72,14 +159,17 @@ spec fn can_track(
 
 spec fn nearest_second(time: Seconds) -> Int { (time.units + 500).floor_div(1000) }
 
+spec fn safe_seconds(telescope: Telescope, observation: Observation, made: Attempt) -> Int {
+  nearest = nearest_second(made.tracked)
+  if can_track(telescope, observation, made.start, nearest) { nearest } else { nearest - 1 }
+}
+
 // The control system tracks for as long as it's told, so this is the nearest second only if that's
 // safe. Otherwise it's the second before.
 fn tracking_seconds(telescope: Telescope, observation: Observation, made: Attempt) -> Int {
   proved require is_longest(telescope, observation, made)
   claim can_track(telescope, observation, made.start, result)
-  spec rounded = nearest_second(made.tracked)
-  claim result
-    == if can_track(telescope, observation, made.start, rounded) { rounded } else { rounded - 1 }
+  claim result == safe_seconds(telescope, observation, made)
 
   nearest = made.tracked.to_int(:half_up)
   end: Elapsed = Seconds.units(nearest * 1000)

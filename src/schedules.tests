@@ -51,6 +51,8 @@ test "only the last step says where an axis goes after the exposure" {
   expect seconds_for([(0, 269, 0), (10, 269, 0), (10.5, 269.6, 0)]) == 10
 }
 
+const header = "number,target,mount,rotator,turning,tracking,outcome\n"
+
 // Returns the CSV for pointing at these targets in turn, each from 5° away.
 fn pointings(names: [Text]) -> Text {
   night = names.map(name => frame(name, [5], [0]))
