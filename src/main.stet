@@ -63,13 +63,15 @@ fn run(options: Options) {
     none
   }
 
-  output = if options.csv {
+  // This is kept apart from the report, so that the tracks are freed before that's laid out.
+  choices = if options.csv {
     outcomes = planned?.by_plan else comparisons.map(both => both.by_new)
     schedules.schedule(telescope, night, outcomes)
   } else {
-    reports.report(comparisons, planned)
+    none
   }
 
+  output = choices else reports.report(comparisons, planned)
   io.with_stdout(print => print(output)) catch e {
     fail Failure { cause: :output, message: "the report is incomplete: {e}" }
   }
