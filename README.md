@@ -1,6 +1,6 @@
 # Which Way to Turn the Telescope
 
-A telescope can turn somewhat more than a full circle, so some directions can be reached in two ways. `which-way` looks at each exposure's whole track, and chooses where to start the mount and the camera's rotator so that neither runs into its cable limit. It compares that with the observatory's older C function, legacy/shortest_turn.c, which takes the shorter turn. With `--plan`, it also plans the whole night, to keep sequences of frames unbroken.
+A telescope can turn somewhat more than a full circle, so some directions can be reached in two ways. `which-way` looks at each exposure's whole track, and chooses where to start the mount and the camera's rotator so that neither runs into its cable limit. It compares that with the observatory's older C function, legacy/shortest_turn.c, which takes the shorter turn. With `--plan`, it also plans the whole night, to keep sequences of frames unbroken. With `--csv`, it prints the choices for the control system to load.
 
 ## Running it
 Building needs a C compiler. Keep the folder tmp/which-way.foreign, which has the C, beside the program.
@@ -78,6 +78,31 @@ The turning saved is the new rule's total less the plan's, so it's negative if a
 
 The plan is exact, however far ahead the reason for a choice lies. Its time grows with the list's length, and with the square of the number of ways to start an observation. A run takes about a second for 100,000 observations on the demo telescope, or for 600 with both axes' limits at ±3600°.
 
+## CSV for the control system
+`--csv`, before or after the files, prints the new rule's choices in place of the whole report. With `--plan` too, it prints the plan's.
+
+    tmp/which-way --csv demo/telescope.json demo/night.csv
+
+```text
+number,target,mount,rotator,turning,tracking,outcome
+1,M42,192.18,10.36,6,1200,finishes
+2,M45,-92.9,68.16,146,2700,finishes
+3,M81,3.54,188.42,45,2700,finishes
+4,M44,-122.93,-164.87,84,1800,finishes
+5,M51,50.81,-104.57,81,1800,finishes
+```
+
+There's one row for each observation, numbered as in the report, and every line ends in a line feed.
+
+- `target` is the name as it was read. It's in double quotes just when it holds a comma, a double quote or a line break, and its own double quotes are doubled.
+- `mount` and `rotator` are the report's starts, in degrees.
+- `turning` is the time to get there, and `tracking` is how long tracking lasts. Both are rounded to the nearest second, with a half going up, except as below. Rounding changes no start.
+- `outcome` is `finishes`, `stops` or `out of reach`. A target that's out of reach has its starts and times empty, as in `2,Gap,,,,,out of reach`.
+
+**`tracking` is never rounded up past what's safe,** since the control system tracks for as long as it's told. An exposure that stops is rounded down, so one that meets a limit after 66.666 s gets 66. One that finishes is rounded down only if an axis would pass a limit in the added part of a second, were it to keep turning as in its last step.
+
+Errors and exit codes are the same as for the report, and bad input prints nothing on standard output, not even the header.
+
 ## Its input
 **The telescope** is JSON. For each axis, it has the limits, the speed in degrees a second, and where the night starts. An axis may touch a limit.
 
@@ -137,7 +162,12 @@ These hold for every telescope and every list.
 - Each rule's counts, exposure lost and turning are the sums of its observations', and the extra turning time is the new rule's total less the old one's.
 - The interruptions avoided are the observations that the old rule cuts short and the new one finishes. That's also how many more it finishes, and how many fewer it cuts short.
 
-The proofs begin at the numbers that the CSV and JSON libraries decode, and end at the numbers that go into the report. They take each axis to turn steadily between rows. The new rule's choosing, and working out what comes of a start, are proved never to panic. The other proofs say nothing of a run that panics.
+**The CSV**
+- For the whole seconds of tracking that are given, both axes stay within their limits and speeds. Past the end of an exposure, each is taken to keep turning as in its last step.
+- That time is the nearest second whenever that's safe, and otherwise the second before.
+- Unless a name begins with a byte-order mark (U+FEFF), the text is well-formed CSV that reads back as the header and one row for each observation, in order. Each row has its number and its name unchanged, and the starts, rounded times and outcome of the choice that it was made from. That choice lasts as long as any can.
+
+The proofs begin at the numbers that the CSV and JSON libraries decode, and end at the numbers that go into the report or the CSV. They take each axis to turn steadily between rows. The new rule's choosing, and working out what comes of a start, are proved never to panic. The other proofs say nothing of a run that panics.
 
 ## What's checked at run time, or only tested
 Nothing is proved about the C, which runs in a sandbox. Each of its answers is checked at run time to face the target and to be within the limits, and it may only have no answer if there's no such position. It's proved that the comparison is refused just when an answer is wrong in one of those ways. Any other answer is taken as the old choice, with no check at run time that it's the shorter turn.
@@ -148,6 +178,8 @@ These are only tested:
 - That a list is accepted, with no row lost or changed, when two of its other columns have the same name. Its header is rewritten first.
 - Counting the sequence breaks that were found, and the subtraction that gives the turning saved by the plan.
 - That the command passes what it read to the comparison and the plan, and prints each result in the right place.
+- That the CSV is made from the new rule's choices, or the plan's with `--plan`, and how a start is written out in digits.
+- That the CSV has no needless quotes, that its lines end in a line feed alone, and that it reads back when a name begins with a byte-order mark.
 - Error messages and exit codes.
 
-Generated nights are compared with two models, each of which tries every start. One, in src/nights.tests, has round angles and so many ties, and moves the telescope a second at a time. The other, src/model.tests, has odd angles and speeds, uneven samples, and steps with just enough time or a millisecond too little. It writes both files, and predicts where each exposure ends and every word of the command's report, totals included. For `--plan`, it tries every plan. So does src/plans.tests, on round angles with up to three starts for each axis.
+Generated nights are compared with two models, each of which tries every start. One, in src/nights.tests, has round angles and so many ties, and moves the telescope a second at a time. The other, src/model.tests, has odd angles and speeds, uneven samples, and steps with just enough time or a millisecond too little. It writes both files, and predicts where each exposure ends and every word of the command's report, totals included, and of its CSV. For `--plan`, it tries every plan. So does src/plans.tests, on round angles with up to three starts for each axis.
