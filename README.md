@@ -94,7 +94,7 @@ number,target,mount,rotator,turning,tracking,outcome
 
 There's one row for each observation, numbered as in the report, and every line ends in a line feed.
 
-- `target` is the name as it was read. It's in double quotes just when it holds a comma, a double quote or a line break, and its own double quotes are doubled.
+- `target` is the name from the list, without any spaces or tabs around it. It's in double quotes just when it holds a comma, a double quote or a line break, and its own double quotes are doubled.
 - `mount` and `rotator` are the report's starts, in degrees.
 - `turning` is the time to get there, and `tracking` is how long tracking lasts. Both are rounded to the nearest second, with a half going up, except as below. Rounding changes no start.
 - `outcome` is `finishes`, `stops` or `out of reach`. A target that's out of reach has its starts and times empty, as in `2,Gap,,,,,out of reach`.
@@ -113,7 +113,7 @@ Errors and exit codes are the same as for the report, and bad input prints nothi
 }
 ```
 
-**The night's list** is CSV, from standard input if no file is named. A row at 0 seconds begins an observation, and its last row ends the exposure.
+**The night's list** is CSV in UTF-8, from standard input if no file is named. A row at 0 seconds begins an observation, and its last row ends the exposure. Spaces and tabs around a cell are dropped, even inside its quotes.
 
 ```text
 target,seconds,azimuth,rotator
@@ -129,14 +129,16 @@ The list needs no final line break. **One that's cut short can't be told from a 
 Angles are in degrees, from -3600 to 3600, and speeds are from 0.001 to 360. Both have at most six decimal places. Times have at most three, and go up to a million seconds. Anything else is refused, and never rounded. Write the list's numbers out in full, since one such as 1.9218e+02 is refused too.
 
 ## What's proved
-These hold for every telescope and every list.
+These hold for every telescope and every list. The proofs begin at the numbers and names that are read from the two files, and end at those that go into the report or the CSV. Reading and printing the digits is only tested.
 
-**From the two files to the telescope and its tracks**
+The proofs take the list at its word: each axis turns steadily between rows, and a track is the same however late the telescope gets to its start. **A real target that has moved on, or that curves between rows, can still meet a limit.**
+
+**Reading the two files**
 - Each axis's limits, speed and parked position are the ones in the telescope's file.
-- Every row is used, in order. An observation's two tracks have just its rows' times, with the mount facing their azimuths and the rotator their angles, and its exposure ends at its last row.
+- Every row is used, in order. An observation's tracks have just its rows' times and directions, and its exposure ends at its last row.
 - Every step of a track is less than half a turn.
-- A row whose cells can be read is refused just when it has no target, or isn't at 0 seconds and can't continue the row before: there's none, the target differs, the time isn't later, or a direction is exactly opposite.
-- A list is refused for no other reason, unless it has no rows, or the CSV library can't read its header, a row or a cell.
+- A row whose cells can be read is accepted just when it names a target, and either is at 0 seconds or continues the row before. To continue it, it needs the same target, a later time, and neither direction exactly opposite.
+- A list in UTF-8 is refused for no other reason, unless it has no rows, or its header, a row or a cell can't be read. A number that's out of range counts as one that can't be read.
 
 **The new rule's choices**
 - If any start can finish the exposure, within both axes' limits and speeds, the chosen one does. Otherwise no start would last a millisecond longer.
@@ -146,28 +148,31 @@ These hold for every telescope and every list.
 **The plan's choices**
 - Each start lasts as long as any can, so it tracks each target for just as long as the new rule does.
 - No other choice of starts that tracks as long has fewer sequence breaks, or as few and less turning. That includes the new rule's.
-- If another is as good, the plan has the start that point 4 above asks for, where they first differ.
+- If another choice is as good, then where they first differ, the plan has the nearer start, or else the lower. The mount is compared before the rotator.
 - If the new rule's night is as good, the plan has the same starts.
 
 **All three rules, for each observation of a night**
 - Each chosen position is within its limits, and is the requested direction plus a whole number of turns. A target is skipped only if there's no such position.
 - In every millisecond of the tracking time that's given, both axes are within their limits, and neither has to turn faster than its speed.
-- If that time is less than the exposure, the track is called too fast for just the axes that couldn't keep up for a millisecond more. If both could, the axes whose limits are named, and no others, would by then be past a limit.
-- The telescope is left within its limits, and where its tracks had got to when tracking ended. Between two samples, that's rounded toward the earlier one, by less than a millionth of a degree. Each axis could have turned there from its start in the tracking time.
+- An exposure that stops early is put down to just the axes that couldn't keep up for a millisecond more. If both could, it's put down to just those that would then be past a limit.
+- The telescope is left within its limits, where its tracks had got to when tracking ended, to within a millionth of a degree. Each axis could have turned there in the tracking time.
 - The turning time is the fewest milliseconds in which both axes can get to the start, from where that same rule left them, or from where they were parked.
-- It's found to have a sequence break just when it has one, as that's defined above.
+- Every sequence break is found, and nothing else is taken for one.
 - Each old choice is what the C function answered when it was given that axis's limits, the requested direction, and where the old rule left the axis.
 
 **The totals**
-- Each rule's counts, exposure lost and turning are the sums of its observations', and the extra turning time is the new rule's total less the old one's.
+- Each rule's counts of finished, interrupted and out of reach, its exposure lost and its turning are the sums of its observations'. The extra turning time is the new rule's total less the old one's.
 - The interruptions avoided are the observations that the old rule cuts short and the new one finishes. That's also how many more it finishes, and how many fewer it cuts short.
 
 **The CSV**
+- It's well-formed, and reads back as the header and one row for each observation, in order, with its number and its name as it was read.
+- Each row's start lasts as long as any can, and its times and outcome belong to that start. That it's the same start as in the report is only tested.
 - For the whole seconds of tracking that are given, both axes stay within their limits and speeds. Past the end of an exposure, each is taken to keep turning as in its last step.
-- That time is the nearest second whenever that's safe, and otherwise the second before.
-- Unless a name begins with a byte-order mark (U+FEFF), the text is well-formed CSV that reads back as the header and one row for each observation, in order. Each row has its number and its name unchanged, and the starts, rounded times and outcome of the choice that it was made from. That choice lasts as long as any can.
+- The tracking time is the nearest second whenever that's safe, and otherwise the second before. The turning time is always the nearest second.
 
-The proofs begin at the numbers that the CSV and JSON libraries decode, and end at the numbers that go into the report or the CSV. They take each axis to turn steadily between rows. The new rule's choosing, and working out what comes of a start, are proved never to panic. The other proofs say nothing of a run that panics.
+Turning times and sequence breaks are worked out from where the report's tracking ends. The CSV's whole seconds can end it up to a second earlier or later, and the proofs about the next turn don't allow for that.
+
+The new rule's choosing, and working out what comes of a start, are proved never to crash. The other proofs say nothing of a run that does.
 
 ## What's checked at run time, or only tested
 Nothing is proved about the C, which runs in a sandbox. Each of its answers is checked at run time to face the target and to be within the limits, and it may only have no answer if there's no such position. It's proved that the comparison is refused just when an answer is wrong in one of those ways. Any other answer is taken as the old choice, with no check at run time that it's the shorter turn.
@@ -177,9 +182,10 @@ These are only tested:
 - Turning the text of the two files into numbers.
 - That a list is accepted, with no row lost or changed, when two of its other columns have the same name. Its header is rewritten first.
 - Counting the sequence breaks that were found, and the subtraction that gives the turning saved by the plan.
-- That the command passes what it read to the comparison and the plan, and prints each result in the right place.
-- That the CSV is made from the new rule's choices, or the plan's with `--plan`, and how a start is written out in digits.
-- That the CSV has no needless quotes, that its lines end in a line feed alone, and that it reads back when a name begins with a byte-order mark.
+- That the command passes what it read to the comparison and the plan, and prints each result in the right place, with the right words and digits.
+- That the CSV is made from the new rule's choices, or the plan's with `--plan`.
+- That the CSV has no needless quotes, and that its lines end in a line feed alone.
+- That the CSV reads back as above when a name in the list begins with a byte-order mark (U+FEFF).
 - Error messages and exit codes.
 
 Generated nights are compared with two models, each of which tries every start. One, in src/nights.tests, has round angles and so many ties, and moves the telescope a second at a time. The other, src/model.tests, has odd angles and speeds, uneven samples, and steps with just enough time or a millisecond too little. It writes both files, and predicts where each exposure ends and every word of the command's report, totals included, and of its CSV. For `--plan`, it tries every plan. So does src/plans.tests, on round angles with up to three starts for each axis.
