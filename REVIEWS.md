@@ -25,3 +25,28 @@ You accepted the first three when an operator still read each start. With `--csv
 ### Also noticed
 - A list that isn't UTF-8 is refused, even if the only such byte is a Latin-1 `°` in an ignored column. The message is clear, but has no line number.
 - Without its .foreign folder, the program says what's missing, and exits with 2, the code for bad input.
+
+## 2027-01-09, second review, of 99ec255: no bug found
+
+### What was tried, on the built program
+This looked where the review above didn't.
+
+- 1,000 nights of real sky tracks, from seven latitudes, with passes near the zenith and long sequences of frames. They had 200,000 observations in all, and up to 468 in a night, which is too many to try every plan. Both CSVs agreed with a new exact model that searches forward, as did the plan's breaks and turning in the report.
+- The same nights, changed in ways that shouldn't matter. Adding whole turns to any row changed neither CSV. Swapping the two axes, or mirroring every angle, changed none of the plan's totals.
+- About 6,000 ways to spell a number, in both files, with signs, exponents, long runs of zeros, and values that would wrap at 32, 64 or 128 bits. Each was read exactly or refused.
+- Lists as people and spreadsheets leave them: ditto marks, rows commented out, repeated rows and headers, semicolons, UTF-16, and names that only look alike.
+- Misspelled options, a list replaced during a run, a terminal and non-blocking pipes, signals, pausing and resuming, and output that's cut off part way. No run that lost output exited with 0.
+- A million repeated column names, a track of three million rows, a 10 MB name, and a million-row track planned with the widest limits each took under a second. The `--plan` report on a million observations took 7 s.
+
+### More gaps for the owner to decide
+None of these is counted as a bug, and each exits with 0 and no warning. They're numbered on from those above, with rows and the telescope as there.
+
+9. **Ditto marks in an ignored column can drop rows.** Add a fifth column, `note`, and the rows `M45,0,267.1,68.16,clear`, `M45,900,269.23,68.33,"` and `M45,2700,273.07,68.14,"`. That gives `1,M45,267.1,68.16,44,900,finishes`, though M45 needs 2700 s, from -92.9°. It's valid CSV, in which the last row is part of a quoted note. Should a cell with a line break be refused?
+10. **Rows that are commented out are still observed.** `#M45,0,267.1,68.16` and `#M45,900,269,68` give `1,#M45,267.1,68.16,44,900,finishes`. Nothing says that a list may have comments, but should such a name be refused?
+11. **A first row that's given twice adds an observation,** though any other repeated row is refused. `A,0,250,0` twice and then `A,600,280,0` give `1,A,250,0,35,0,finishes` and `2,A,-110,0,180,600,finishes`. That's 70 s more turning than with the row once, and every later number is one higher. NOTES.md allows an observation of one row, so this can't be told from one.
+12. **Names that only look alike aren't one sequence.** In demo/sequence.csv, put a no-break space after the second frame's name, as pasting from a web page can, and park the mount at 260°. The plan then unwinds for 179 s between the frames, where it took 1 s, and counts no break. The two ways to encode the ö in Boötes are different names too.
+13. **The CSV can go the long way round for a gain that it then rounds away.** `A,0,260,0`, `A,600,270,0` and `A,600.4,270.01,0` give `1,A,-100,0,140,600,finishes`. Starting at 260° would track for the same 600 s, after 40 s of turning. The ticket says that rounding changes no start, so rule 5 in NOTES.md holds of the report's times, and not of the CSV's.
+
+### Also noticed
+- Under a small limit on file size, such as `ulimit -f 100`, even the demo panics with 101 at its first call of the C, and wrongly blames "too many open files". It prints no CSV. A limit of 1 MB is enough.
+- If a header repeats a name and also lacks a needed column, the message names columns that aren't in the file. `x,x,target,seconds,azimuth` gives "no field matches '1 x' or '2 x'".
