@@ -662,6 +662,31 @@ test "a bad row prints none of the CSV, not even its header" with scenarios {
   })
 }
 
+fn expect_refusal(list: Str, reason: Str) {
+  options = each("", "--csv", "--plan", "--csv --plan")
+  with_tool(() => {
+    expect run_command("telescope {options}", input: list) == refusal("standard input: {reason}")
+  })
+}
+
+const open_quote = "a cell holds a line break, or a quote isn't closed"
+
+test "ditto marks are refused, and don't swallow rows" with scenarios {
+  list = """
+    target,seconds,azimuth,rotator,note
+    M45,0,267.1,68.16,clear
+    M45,900,269.23,68.33,"
+    M45,2700,273.07,68.14,"
+
+    """
+  expect_refusal(list, "line 3: {open_quote}")
+}
+
+test "a name can't hold a line break" with scenarios {
+  list = "target,seconds,azimuth,rotator\nM42,0,192.18,10.36\n\n\"M45\ncore\",0,267.1,68.16\n"
+  expect_refusal(list, "line 4: {open_quote}")
+}
+
 test "the whole report agrees with a model" (night: model.Night) with scenarios {
   has_plan = each(false, true)
   arguments = if has_plan { "generated --plan" } else { "generated" }
