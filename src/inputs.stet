@@ -104,6 +104,9 @@ spec fn below_header(text: [u8]) -> [u8] {
 
 spec fn row_count(text: [u8]) -> Int { csv.table_of(text, ',').size }
 
+// How many lines aren't blank. The first of them is the header.
+spec fn filled_count(lines: [Str]) -> Int { lines.count(line => not line.is_empty()) }
+
 // The rows that the CSV reader has decoded so far, in order.
 spec fn decoded_rows() -> [Row] { csv.Reader.decode<Row>.calls.filter_map(call => call.result) }
 
@@ -140,6 +143,9 @@ pub fn read_night(text: Str) -> List<Observation> {
   claim if succeeds and csv.named_reader never failed {
     decoded_rows().size == row_count(below_header(text))
   }
+
+  // No line is swallowed by another, or read twice.
+  claim if succeeds { decoded_rows().size == filled_count(text.lines()) - 1 }
 
   // A good list is never turned away.
   claim if fails {

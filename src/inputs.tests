@@ -127,4 +127,60 @@ test "a column that's needed can't be given twice" (others: List<OtherColumn>) {
   panic("the list was accepted")
 }
 
+// What a person might leave in a column of notes, or call that column.
+type Note = plain(Plain) | broken(Broken)
+
+table Plain | cell: Str {
+  empty     | ""
+  word      | "clear"
+  comma     | `"thin, high"`
+  quotes    | `"5"" off"`
+  separator | "a\u{2028}b"
+}
+
+table Broken | cell: Str {
+  ditto      | `"`
+  line_feed  | "\"a\nb\""
+  both       | "\"\r\n\""
+  carriage   | "\"a\rb\""
+  unquoted   | "a\rb"
+}
+
+table Ending | text: Str {
+  unix       | "\n"
+  windows    | "\r\n"
+  blank      | "\n\n"
+  blanks     | "\r\n\r\n\n"
+}
+
+data NotedLine { note: Note, ending: Ending }
+
+test "each line is one row, or the first that has a line break in a cell is refused" (
+  place: Place,
+  heading: NotedLine,
+  rows: List<NotedLine>,
+) {
+  var list: Text = each("", "\n", "\u{feff}\r\n"), first_broken: Int? = none
+  for i, line in [heading] + rows + [NotedLine { note: :plain(:word), ending: :unix }] {
+    if line.note is :broken(_) and first_broken is none { first_broken = list.count("\n") + 1 }
+    row: Text = if i == 0 { header.trim() } else { "Vega,{(i - 1) * 100},10,5" }
+    var cells = row.split(',').list()
+    cells.insert(place, match line.note {
+      :plain(note) => note.cell
+      :broken(note) => note.cell
+    })
+
+    list.add(cells.join(",") + line.ending.text)
+  }
+
+  night = read_night(list) catch e {
+    line = first_broken else panic("a good list was refused: {e}")
+    expect "{e}".starts_with("line {line}: a cell holds a line break")
+    return
+  }
+
+  expect first_broken is none
+  expect night == [observation_of(List.filled(rows.size + 1, 10), List.filled(rows.size + 1, 5))]
+}
+
 test "an empty list is refused" { expect read_night(each("", header)) fails EmptyNight {} }
