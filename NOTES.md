@@ -20,6 +20,7 @@ If the control system stops at a limit by itself, these could be rounded to the 
 10. The plan never goes the long way round for nothing. If the new rule's night is as good, the plan's choices are the same as its.
 11. In the CSV, every observation has exactly one row, with just the starts that the report gives it under that rule.
 12. A program that reads the CSV gets each target's name back unchanged.
+13. If a list is accepted, each line below its header that isn't blank is exactly one row of one observation.
 
 ## Other rules
 - The old rule is the shorter of the turns that end within the limits, so it can only be caught out while tracking.
@@ -33,7 +34,7 @@ If the control system stops at a limit by itself, these could be rounded to the 
 - Names are compared as they're read, without the spaces around them, and capitals matter. So "M42" and "m42" aren't one sequence.
 - The plan adds up turning times as the report shows them, each rounded up to a millisecond. Saving one millisecond is reason enough for another start.
 - The CSV's times are rounded from the report's, so a turn of 2.4995 s is 2.5 s there and 3 in the CSV. The next turn is still timed from where the report's tracking ends.
-- A name in the CSV is as it was read, without the spaces around it. Its control characters are kept, though the report replaces them, and a lone carriage return counts as a line break.
+- A name in the CSV is as it was read, without the spaces around it. Its control characters are kept, though the report replaces them.
 - The C function is still asked with `--csv`, so an impossible answer from it stops the CSV as it does the report.
 - An observation may have just one row. It's a pointing with no exposure, and counts as finished.
 - A list with no observations is refused, and so is a target with no name.

@@ -1,6 +1,7 @@
 // Reads the telescope's description, which is JSON, and the night's list, which is CSV.
 import csv
 import json { Json }
+import system
 import ./angles { Angle, is_same_direction }
 import ./axes { Axis, Speed }
 import ./telescopes { Observation, Pose, Telescope }
@@ -53,6 +54,18 @@ BadRow is Shown {
   fn text(self) -> Text { "line {@line}: {@problem.message}" }
 }
 
+// What a line can't have, even if it would be valid CSV.
+pub table Flaw    | message: Str {
+  open_quote      | "a cell holds a line break, or a quote isn't closed"
+  carriage_return | "a cell holds a line break, which is a CR with no LF after it"
+}
+
+pub data BadLine { line: Int, flaw: Flaw }
+
+BadLine is Shown {
+  fn text(self) -> Text { "line {@line}: {@flaw.message}" }
+}
+
 // An empty list most likely means that whatever wrote it failed.
 pub data EmptyNight {}
 
@@ -98,21 +111,20 @@ spec fn are_acceptable(rows: [Row]) -> Bool {
   every i, row in rows { row.can_follow(rows[..i]) }
 }
 
-spec fn below_header(text: [u8]) -> [u8] {
-  csv.after_records(csv.without_bom(text, true), ',', false, 1)
-}
-
-spec fn row_count(text: [u8]) -> Int { csv.table_of(text, ',').size }
-
 // How many lines aren't blank. The first of them is the header.
 spec fn filled_count(lines: [Str]) -> Int { lines.count(line => not line.is_empty()) }
 
 // The rows that the CSV reader has decoded so far, in order.
-spec fn decoded_rows() -> [Row] { csv.Reader.decode<Row>.calls.filter_map(call => call.result) }
+spec fn decoded_rows() -> [Row] {
+  csv.LineReader.decode<Row>.calls.filter_map(call => call.result)
+}
 
-// Whether the CSV reader has refused the header, a row or one of its cells.
+// Whether the CSV reader has refused a line or one of its cells, or found a quote left open.
 spec fn has_reader_failed() -> Bool {
-  csv.named_reader failed or csv.Reader.next failed or csv.Reader.decode<Row> failed
+  csv.named_reader failed
+    or csv.LineReader.add_line returned :invalid(_)
+    or csv.LineReader.is_mid_row returned true
+    or csv.LineReader.decode<Row> failed
 }
 
 // The CSV reader refuses a header that repeats a name, even one that no Row uses.
@@ -121,8 +133,7 @@ fn repeats_a_name(text: Str) -> Bool {
   false
 }
 
-// Puts each unused column's number before its name. The name is kept, since it may hold a line
-// break, and the rows have to stay on their lines.
+// Puts each unused column's number before its name.
 fn with_other_columns_numbered(text: Str) -> Text {
   var header = csv.reader(text, ','), changes = List<csv.Change>()
   _ = header.next()
@@ -136,35 +147,63 @@ fn with_other_columns_numbered(text: Str) -> Text {
   }
 }
 
+// Has the reader split one line into cells. They have to end on that line, since two ditto marks
+// can't be told from a quoted cell that holds all the rows between them.
+fn split_line(edit reader: csv.LineReader, text: Str, line: Size) -> csv.LineResult {
+  if text.has('\r') { fail BadLine { line, flaw: :carriage_return } }
+  outcome = reader.add_line(text)
+  if outcome is :invalid(kind) { fail csv.ParseError { line, kind } }
+  if reader.is_mid_row() { fail BadLine { line, flaw: :open_quote } }
+  outcome
+}
+
+// Returns a reader for the rows below this header.
+fn read_header(text: Str, line: Size) -> csv.LineReader {
+  var reader = csv.named_line_reader_with(csv.Options { max_row_bytes: system.no_limit })
+
+  // The reader would drop a byte-order mark from its first line, but the file's is already gone.
+  _ = reader.add_line("")
+  renamed = if repeats_a_name(text) { with_other_columns_numbered(text) } else { none }
+  _ = split_line(edit reader, renamed else text, line)
+  reader
+}
+
+fn read_row(edit reader: csv.LineReader, text: Str, line: Size) -> Row {
+  if split_line(edit reader, text, line) is not :row { panic("only a blank line isn't a row") }
+  reader.decode<Row>(csv.RecordOptions { trim_cells: true }) catch e {
+    fail csv.RecordError { ..e, line }
+  }
+}
+
 // A row at 0 seconds begins an observation, and the rows after it are the rest of its track.
 pub fn read_night(text: Str) -> List<Observation> {
   claim if succeeds { is_listed_by(result, decoded_rows()) }
   claim (fails BadRow) == not are_acceptable(decoded_rows())
-  claim if succeeds and csv.named_reader never failed {
-    decoded_rows().size == row_count(below_header(text))
-  }
 
   // No line is swallowed by another, or read twice.
   claim if succeeds { decoded_rows().size == filled_count(text.lines()) - 1 }
 
   // A good list is never turned away.
   claim if fails {
-    fails BadRow or has_reader_failed() or row_count(below_header(text)) == 0
+    fails BadRow
+      or has_reader_failed()
+      or filled_count(text.lines()) <= 1
+      or any line in text.lines() { line.has('\r') }
   }
 
-  renamed = if repeats_a_name(text) { with_other_columns_numbered(text) } else { none }
-  list: Str = renamed else text
-  var night = List<Observation>(), reader = csv.named_reader(list, ',')
+  lines = text.lines()
+  header = lines.find_where(line => not line.is_empty()) else fail EmptyNight {}
+  var night = List<Observation>(), reader = read_header(lines[header], header + 1)
   spec var rows: List<Row> = []
-  while reader.next() {
+  for i in header + 1..lines.size {
     invariant rows == decoded_rows() and is_listed_by(night, rows)
     invariant are_acceptable(rows)
-    invariant reader.separator_byte() == ',' and not reader.is_exact()
-    invariant rows.size + row_count(reader.remaining()) == row_count(below_header(list))
+    invariant rows.size == filled_count(lines[..i]) - 1
 
-    row = reader.decode<Row>(csv.RecordOptions { trim_cells: true })
+    if lines[i].is_empty() { continue }
+    row = read_row(edit reader, lines[i], i + 1)
     add_row(edit night, row, proof_only(rows)) catch problem {
-      fail BadRow { line: reader.line, problem }
+      fail BadRow { line: i + 1, problem }
     }
 
     spec rows = rows + [row]

@@ -84,7 +84,6 @@ table Filler | cell: Str {
   numbered   | "1 error"
   capital    | "Azimuth"
   comma      | `"error, ""rms"""`
-  wrapped    | "\"error\n(deg)\""
 }
 
 type Place = Int where 0 <= it <= 4
@@ -108,7 +107,7 @@ test "other columns never change what's read" (others: List<OtherColumn>) {
 
   expect read_night(list) == [observation_of([350, 10], [5, 6])]
 
-  // A bad row is still found on its own line, however many lines the cells above it take.
+  // A bad row is still found on its own line.
   line = list.count("\n") + 1
   add_line(edit list, "Vega,100,11,7", others)
   expect read_night(list) fails BadRow { line, problem: :not_later }
@@ -125,6 +124,30 @@ test "a column that's needed can't be given twice" (others: List<OtherColumn>) {
   }
 
   panic("the list was accepted")
+}
+
+test "an error's line counts the header and blank lines" {
+  expect night_error("\n\r\nA,0,x,0").ends_with("on line 4")
+  expect night_error("\nA,0,0\n")
+    == "a row has a different number of cells than the header, on line 3"
+  expect read_night("\n\n" + header + "\nA,5,0,0") fails BadRow { line: 5, problem: :no_start }
+  expect read_night(header + "\nA,0,0,\"" + each("", "\n")) fails BadLine {
+    line: 3,
+    flaw: :open_quote,
+  }
+
+  expect read_night(header + "\nA,0,0,0\r") fails BadLine { line: 3, flaw: :carriage_return }
+}
+
+test "only the byte-order mark that begins the file is dropped" {
+  expect read_night("\u{feff}" + header + "Vega,0,1,5") == [observation_of([1], [5])]
+  expect read_night(
+    each("\u{feff}", "\n") + "\u{feff}" + header + "Vega,0,1,5"
+  ) fails csv.RecordError { .. }
+}
+
+test "a line may be of any length" {
+  expect read_night("note,{header}{"x".repeat(2_000_000)},Vega,0,1,5") == [observation_of([1], [5])]
 }
 
 // What a person might leave in a column of notes, or call that column.

@@ -648,8 +648,8 @@ test "the CSV never has the control system track past a limit" with scenarios {
 }
 
 test "the CSV's names are as they were read, even those that the report changes" with scenarios {
-  list = "target,seconds,azimuth,rotator\r\n \u{feff}A\x1b ,0,180,0\r\n\"B\r\nC\",0,180,0\r\n"
-  rows = "1,\u{feff}A\x1b,180,0,0,0,finishes\n2,\"B\r\nC\",180,0,0,0,finishes\n"
+  list = "target,seconds,azimuth,rotator\r\n \u{feff}A\x1b ,0,180,0\r\n"
+  rows = "1,\u{feff}A\x1b,180,0,0,0,finishes\n"
   expect_csv("--csv telescope", list, rows)
 }
 
@@ -683,7 +683,8 @@ test "ditto marks are refused, and don't swallow rows" with scenarios {
 }
 
 test "a name can't hold a line break" with scenarios {
-  list = "target,seconds,azimuth,rotator\nM42,0,192.18,10.36\n\n\"M45\ncore\",0,267.1,68.16\n"
+  name = each("M45\ncore", "B\r\nC", "M45\n")
+  list = "target,seconds,azimuth,rotator\nM42,0,192.18,10.36\n\n\"{name}\",0,267.1,68.16\n"
   expect_refusal(list, "line 4: {open_quote}")
 }
 
