@@ -688,6 +688,27 @@ test "a name can't hold a line break" with scenarios {
   expect_refusal(list, "line 4: {open_quote}")
 }
 
+test "a target that's commented out is refused, and isn't observed" with scenarios {
+  list = """
+    target,seconds,azimuth,rotator
+    M42,0,192.18,10.36
+    #M45,0,267.1,68.16
+    #M45,900,269,68
+
+    """
+  expect_refusal(list, "line 3: a list can't have comments, so no row may begin with #")
+}
+
+test "a # in the header or in a later cell is ordinary text" with scenarios {
+  list = """
+    #,target,seconds,azimuth,rotator,note
+    1,#5,0,170,0,"#2, ""good""\"
+    2,#5,60,171,0,# thin cloud
+
+    """
+  expect_csv("--csv telescope", list.replace("\n", "\r\n"), "1,#5,170,0,5,60,finishes\n")
+}
+
 test "the whole report agrees with a model" (night: model.Night) with scenarios {
   has_plan = each(false, true)
   arguments = if has_plan { "generated --plan" } else { "generated" }
