@@ -43,10 +43,12 @@ test "other columns are ignored, even if two have the same name or are blank" {
   expect read_night("{names}\nVega,0,1.5,0.1,5,0.2\n") == [observation_of([1.5], [5])]
 }
 
-fn night_error(rows: Str) -> Text {
-  _ = read_night(header + rows) catch e { return "{e}" }
+fn list_error(list: Str) -> Text {
+  _ = read_night(list) catch e { return "{e}" }
   "no error"
 }
+
+fn night_error(rows: Str) -> Text { list_error(header + rows) }
 
 test "a row that doesn't belong to a track is refused, with its line" {
   expect read_night(header + " ,0,0,0") fails BadRow { line: 2, problem: :no_target }
@@ -204,6 +206,60 @@ test "each line is one row, or the first that has a line break in a cell is refu
 
   expect first_broken is none
   expect night == [observation_of(List.filled(rows.size + 1, 10), List.filled(rows.size + 1, 5))]
+}
+
+// Unicode's White_Space characters, apart from LF and CR.
+const white_space: List<Char> = (
+  "\t\u{b}\u{c} \u{85}\u{a0}\u{1680}\u{2000}\u{2001}\u{2002}\u{2003}\u{2004}"
+    + "\u{2005}\u{2006}\u{2007}\u{2008}\u{2009}\u{200a}\u{2028}\u{2029}\u{202f}\u{205f}\u{3000}"
+).char_list()
+
+type Space = Int where 0 <= it < 23
+
+fn spaces(picks: [Space]) -> Text { picks.map(pick => "{white_space[pick]}").join("") }
+
+fn quoted(cell: Str) -> Text { `"` + cell.replace(`"`, `""`) + `"` }
+
+table Column | cell: Str {
+  note       | "clear"
+  target     | "Vega"
+  seconds    | "0"
+  azimuth    | "10"
+  rotator    | "5"
+}
+
+test "a row is a comment just when its first cell begins with #, whichever column that is" (
+  first: Column,
+  marked: Column,
+  indent: List<Space>,
+  prefix: Plain,
+  is_quoted: Bool,
+) {
+  columns = [first] + Column.all.filter(column => column != first)
+  before = if prefix is :empty { "" } else if is_quoted { prefix.cell } else { "x" }
+  mark = "{spaces(indent)}{before}#{marked.cell}"
+  cell = if is_quoted { quoted(mark) } else { mark }
+  reason = list_error(
+    [
+      columns.map(column => column.name).join(","),
+      columns.map(column => column.cell).join(","),
+      "",
+      columns.map(column => if column == marked { cell[..] } else { column.cell }).join(","),
+    ].join("\n")
+  )
+
+  if marked == first and prefix is :empty {
+    expect reason.starts_with("line 4: a list can't have comments")
+  } else if marked is :note | :target {
+    expect reason == "no error"
+  } else {
+    expect reason.starts_with("{marked.name}: must be a number")
+  }
+}
+
+test "a comment is called one, even if it isn't valid CSV" (indent: List<Space>, rest: Text) {
+  comment = each(rest, " after midnight", `"M31, core",0,10,5`, ` 5" off`)
+  expect night_error("{spaces(indent)}#{comment}").starts_with("line 2: a list can't have comments")
 }
 
 test "an empty list is refused" { expect read_night(each("", header)) fails EmptyNight {} }
