@@ -2,6 +2,7 @@
 import csv
 import json { Json }
 import system
+import unicode
 import ./angles { Angle, is_same_direction }
 import ./axes { Axis, Speed }
 import ./telescopes { Observation, Pose, Telescope }
@@ -58,6 +59,7 @@ BadRow is Shown {
 pub table Flaw    | message: Str {
   open_quote      | "a cell holds a line break, or a quote isn't closed"
   carriage_return | "a cell holds a line break, which is a CR with no LF after it"
+  comment         | "a list can't have comments, so no row may begin with #"
 }
 
 pub data BadLine { line: Int, flaw: Flaw }
@@ -114,6 +116,13 @@ spec fn are_acceptable(rows: [Row]) -> Bool {
 // How many lines aren't blank. The first of them is the header.
 spec fn filled_count(lines: [Str]) -> Int { lines.count(line => not line.is_empty()) }
 
+// Whether a line has a CR inside it, or is a comment below the header.
+spec fn has_flawed_line(lines: [Str]) -> Bool {
+  any i, line in lines {
+    line.has('\r') or (filled_count(lines[..i]) > 0 and is_comment(line))
+  }
+}
+
 // The rows that the CSV reader has decoded so far, in order.
 spec fn decoded_rows() -> [Row] {
   csv.LineReader.decode<Row>.calls.filter_map(call => call.result)
@@ -168,7 +177,14 @@ fn read_header(text: Str, line: Size) -> csv.LineReader {
   reader
 }
 
+// Whether the first cell begins with #. This looks at the line itself, since a comment may not be
+// valid CSV.
+fn is_comment(text: Str) -> Bool {
+  unicode.trim(unicode.trim(text).trim_prefix(`"`)).starts_with("#")
+}
+
 fn read_row(edit reader: csv.LineReader, text: Str, line: Size) -> Row {
+  if is_comment(text) { fail BadLine { line, flaw: :comment } }
   if split_line(edit reader, text, line) is not :row { panic("only a blank line isn't a row") }
   reader.decode<Row>(csv.RecordOptions { trim_cells: true }) catch e {
     fail csv.RecordError { ..e, line }
@@ -188,7 +204,7 @@ pub fn read_night(text: Str) -> List<Observation> {
     fails BadRow
       or has_reader_failed()
       or filled_count(text.lines()) <= 1
-      or any line in text.lines() { line.has('\r') }
+      or has_flawed_line(text.lines())
   }
 
   lines = text.lines()
