@@ -545,6 +545,7 @@ fn expect_csv(arguments: Str, list: Str, rows: Str) {
   stdout = "number,target,mount,rotator,turning,tracking,outcome\n{rows}"
   with_tool(() => {
     write_file("narrow", demo_telescope.replace(`-270, "high": 270`, `0, "high": 300`))
+    write_file("parked", demo_telescope.replace("180", "260"))
     expect run_command(arguments, input: list) == CommandResult { stdout }
   })
 }
@@ -707,6 +708,27 @@ test "a # in the header or in a later cell is ordinary text" with scenarios {
 
     """
   expect_csv("--csv telescope", list.replace("\n", "\r\n"), "1,#5,170,0,5,60,finishes\n")
+}
+
+test "a pasted space beside a name doesn't break its sequence" with scenarios {
+  list = """
+    target,seconds,azimuth,rotator
+    WASP-12,0,250,0
+    {each("", "\u{3000}")}WASP-12,600,260,0
+    WASP-12\u{a0},0,262,0
+    WASP-12\u{a0},600,275,0
+
+    """
+  expect_csv("--csv --plan parked", list, """
+    1,WASP-12,-110,0,185,600,finishes
+    2,WASP-12,-98,0,1,600,finishes
+
+    """)
+}
+
+test "a no-break space isn't a name" with scenarios {
+  list = "target,seconds,azimuth,rotator\n\u{a0},0,250,0\n"
+  expect_refusal(list, "line 2: the target has no name")
 }
 
 test "the whole report agrees with a model" (night: model.Night) with scenarios {
