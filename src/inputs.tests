@@ -1,4 +1,4 @@
-import ./helpers { observation_of, telescope }
+import ./helpers { frame, observation_of, telescope }
 
 fn description(mount: Str) -> Text {
   `{"mount": {` + mount + `}, "rotator": {"low": -200, "high": 200, "speed": 4, "parked": 0}}`
@@ -260,6 +260,45 @@ test "a row is a comment just when its first cell begins with #, whichever colum
 test "a comment is called one, even if it isn't valid CSV" (indent: List<Space>, rest: Text) {
   comment = each(rest, " after midnight", `"M31, core",0,10,5`, ` 5" off`)
   expect night_error("{spaces(indent)}#{comment}").starts_with("line 2: a list can't have comments")
+}
+
+// These only look alike, or hold something invisible that isn't white space at an end.
+table Name   | text: Str {
+  plain      | "ι Boötis"
+  lower      | "ι boötis"
+  no_break   | "ι\u{a0}Boötis"
+  decomposed | "ι Boo\u{308}tis"
+  zero_width | "ι Boötis\u{200b}"
+  marked     | "\u{feff}ι Boötis"
+}
+
+data Padding { before: List<Space>, after: List<Space>, is_quoted: Bool }
+
+fn Padding.around(self, name: Str) -> Text {
+  cell = "{spaces(@before)}{name}{spaces(@after)}"
+  if @is_quoted { quoted(cell) } else { cell }
+}
+
+test "a name is read as what's between the white space at its ends" (
+  first: Name,
+  second: Name,
+  paddings: (Padding, Padding),
+) {
+  list = "{header}{paddings.0.around(first.text)},0,10,5\n{paddings.1.around(second.text)},100,11,6"
+  if first == second {
+    expect read_night(list) == [frame(first.text, [10, 11], [5, 6])]
+  } else {
+    expect read_night(list) fails BadRow { line: 3, problem: :no_start }
+  }
+}
+
+test "every kind of white space is dropped, and alone it isn't a name" (padding: Padding) {
+  space = "{each(white_space)}"
+  expect read_night("{header}{space}Vega{space},0,10,5") == [observation_of([10], [5])]
+  expect read_night("{header}{padding.around(space)},0,10,5") fails BadRow {
+    line: 2,
+    problem: :no_target,
+  }
 }
 
 test "an empty list is refused" { expect read_night(each("", header)) fails EmptyNight {} }
