@@ -21,6 +21,7 @@ If the control system stops at a limit by itself, these could be rounded to the 
 11. In the CSV, every observation has exactly one row, with just the starts that the report gives it under that rule.
 12. A program that reads the CSV gets each target's name back unchanged.
 13. If a list is accepted, each line below its header that isn't blank is exactly one row of one observation.
+14. Spaces of any kind around a name never change an answer.
 
 ## Other rules
 - The old rule is the shorter of the turns that end within the limits, so it can only be caught out while tracking.
@@ -31,10 +32,9 @@ If the control system stops at a limit by itself, these could be rounded to the 
 - If two choices are equally good and equally near, every rule takes the lower position.
 - An observation has a sequence break if it has exactly the same target name as the one before, and either axis turns more than 180° to its start. Those that are out of reach are passed over, and interrupted ones count.
 - The plan puts tracking first, then the fewest sequence breaks, and then the least turning, with no turn back to park. Of two equal plans, it takes the one that's nearer where they first differ, judging by the mount before the rotator.
-- Names are compared as they're read, without the spaces around them, and capitals matter. So "M42" and "m42" aren't one sequence.
 - The plan adds up turning times as the report shows them, each rounded up to a millisecond. Saving one millisecond is reason enough for another start.
 - The CSV's times are rounded from the report's, so a turn of 2.4995 s is 2.5 s there and 3 in the CSV. The next turn is still timed from where the report's tracking ends.
-- A name in the CSV is as it was read, without the spaces around it. Its control characters are kept, though the report replaces them.
+- A name in the CSV is as it was read, without the white space around it. Its control characters are kept, though the report replaces them.
 - The C function is still asked with `--csv`, so an impossible answer from it stops the CSV as it does the report.
 - An observation may have just one row. It's a pointing with no exposure, and counts as finished.
 - A list with no observations is refused, and so is a target with no name.

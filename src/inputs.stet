@@ -42,6 +42,9 @@ pub fn read_telescope(text: Str) -> (Telescope, Pose) {
 data Row { target: Text, seconds: Elapsed, azimuth: Angle, rotator: Angle }
 Row is csv.Csv
 
+// The CSV reader only drops spaces and tabs, but a pasted name can bring any kind of space.
+fn Row.name(self) -> Str { unicode.trim(@target) }
+
 pub table Problem | message: Str {
   no_target       | "the target has no name"
   no_start        | "an observation has to begin with a row at 0 seconds"
@@ -82,7 +85,7 @@ spec fn is_made_of(observation: Observation, rows: [Row]) -> Bool {
   Observation { target, mount, rotator } = observation
   if mount.points.size != rows.size or rotator.points.size != rows.size { return false }
   observation.exposure() == rows.last()?.seconds and every i, row in rows {
-    target == row.target
+    target == row.name()
       and mount.has_sample(i, row.seconds, row.azimuth)
       and rotator.has_sample(i, row.seconds, row.rotator)
   }
@@ -100,10 +103,10 @@ spec fn is_listed_by(night: [Observation], rows: [Row]) -> Bool {
 // A row names its target. Unless it begins an observation, it continues the row before: it has the
 // same target and a later time, and neither direction could mean either way round.
 spec fn Row.can_follow(self, earlier: [Row]) -> Bool {
-  if @target.is_empty() { return false }
+  if @name().is_empty() { return false }
   if @seconds == 0 { return true }
   previous = earlier.last() else return false
-  @target == previous.target
+  @name() == previous.name()
     and @seconds > previous.seconds
     and not is_same_direction(@azimuth, previous.azimuth + 180)
     and not is_same_direction(@rotator, previous.rotator + 180)
@@ -234,17 +237,18 @@ fn add_row(edit night: List<Observation>, row: Row, earlier: ProofOnly<List<Row>
   claim succeeds == row.can_follow(earlier)
   claim if succeeds { is_listed_by(night, earlier + [row]) }
 
-  if row.target.is_empty() { fail Problem.no_target }
+  target = row.name()
+  if target.is_empty() { fail Problem.no_target }
   if row.seconds == 0 {
     return night.push(Observation {
-      target: row.target,
+      target,
       mount: Track.new(row.azimuth),
       rotator: Track.new(row.rotator),
     })
   }
 
   latest = night.pop() else fail Problem.no_start
-  if latest.target != row.target { fail Problem.no_start }
+  if latest.target != target { fail Problem.no_start }
   night.push(latest.extended(row.seconds, row.azimuth, row.rotator) catch e {
     fail match e {
       :not_later => Problem.not_later
