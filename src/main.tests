@@ -731,6 +731,17 @@ test "a no-break space isn't a name" with scenarios {
   expect_refusal(list, "line 2: the target has no name")
 }
 
+test "a missing column's error lists the others as they're spelled, even if one repeats"
+    with scenarios {
+  list = each(
+    "target,seconds,azimuth,error,rot,error\nA,0,180,0.1,5,0.2\n",
+    "target,seconds,azimuth,error,rot\nA,0,180,0.1,5\n",
+  )
+  reason =
+    "rotator: there's no column with this name (no field matches 'error' or 'rot'), on line 2"
+  expect_refusal(list, reason)
+}
+
 test "the whole report agrees with a model" (night: model.Night) with scenarios {
   has_plan = each(false, true)
   arguments = if has_plan { "generated --plan" } else { "generated" }
