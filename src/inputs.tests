@@ -86,6 +86,7 @@ table Filler | cell: Str {
   numbered   | "1 error"
   capital    | "Azimuth"
   comma      | `"error, ""rms"""`
+  long       | "parallactic angle of the camera on its rotator (deg)"
 }
 
 type Place = Int where 0 <= it <= 4
@@ -126,6 +127,27 @@ test "a column that's needed can't be given twice" (others: List<OtherColumn>) {
   }
 
   panic("the list was accepted")
+}
+
+test "a missing column's error lists the first three other names, each once and in full" (
+  others: List<OtherColumn>,
+) {
+  needed: List<Str> = ["target", "seconds", "azimuth", "rotator"]
+  missing = each(needed)
+  var list = "\n"
+  add_line(
+    edit list,
+    needed.map(name => if name == missing { "rot" } else { name }).join(","),
+    others,
+  )
+  add_line(edit list, "Vega,0,350,5", others)
+  names = Set.of(csv.rows(list, ',')[0]).keys().filter(name => not needed.has(name))
+
+  reason = list_error(list)
+  listed = reason.split('\'').list()[2..].chunks(2).map(pair => "{pair[0]}")
+  expect reason.starts_with("{missing}: there's no column") and reason.ends_with("on line 3")
+  expect listed == names.first_items(3)
+  expect reason.contains("or some more") == (names.size > 3)
 }
 
 test "an error's line counts the header and blank lines" {
@@ -206,6 +228,28 @@ test "each line is one row, or the first that has a line break in a cell is refu
 
   expect first_broken is none
   expect night == [observation_of(List.filled(rows.size + 1, 10), List.filled(rows.size + 1, 5))]
+}
+
+// Pieces of a damaged list.
+table Scrap | text: Str {
+  row       | "Vega,0,10,5"
+  names     | "target,seconds,azimuth,rotator"
+  word      | "x"
+  comma     | ","
+  quote     | `"`
+  hash      | "#"
+  line_feed | "\n"
+  carriage  | "\r"
+  mark      | "\u{feff}"
+}
+
+test "an error only names a line that's in the list, and isn't blank" (scraps: List<Scrap>) {
+  list = each("", header) + scraps.map(scrap => scrap.text).join("")
+  reason = list_error(list)
+  if reason == "no error" or reason == "there are no observations" { return }
+  digits = reason.cut_text("line ").1 else panic("no line is named: {reason}")
+  line = digits.split_in(ascii_set(": ")).first()?.to_int() else panic("that's no line: {reason}")
+  expect list.lines().get(line - 1) is some(text) and not text.is_empty()
 }
 
 // Unicode's White_Space characters, apart from LF and CR.
