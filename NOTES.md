@@ -22,6 +22,7 @@ If the control system stops at a limit by itself, these could be rounded to the 
 12. A program that reads the CSV gets each target's name back unchanged.
 13. If a list is accepted, each line below its header that isn't blank is exactly one row of one observation.
 14. Spaces of any kind around a name never change an answer.
+15. An error names only lines and columns that are really in my file.
 
 ## Other rules
 - The old rule is the shorter of the turns that end within the limits, so it can only be caught out while tracking.

@@ -42,6 +42,8 @@ pub fn read_telescope(text: Str) -> (Telescope, Pose) {
 data Row { target: Text, seconds: Elapsed, azimuth: Angle, rotator: Angle }
 Row is csv.Csv
 
+const needed_columns: List<Text> = csv.column_names<Row>()
+
 // The CSV reader only drops spaces and tabs, but a pasted name can bring any kind of space.
 fn Row.name(self) -> Str { unicode.trim(@target) }
 
@@ -133,30 +135,9 @@ spec fn decoded_rows() -> [Row] {
 
 // Whether the CSV reader has refused a line or one of its cells, or found a quote left open.
 spec fn has_reader_failed() -> Bool {
-  csv.named_reader failed
-    or csv.LineReader.add_line returned :invalid(_)
+  csv.LineReader.add_line returned :invalid(_)
     or csv.LineReader.is_mid_row returned true
     or csv.LineReader.decode<Row> failed
-}
-
-// The CSV reader refuses a header that repeats a name, even one that no Row uses.
-fn repeats_a_name(text: Str) -> Bool {
-  _ = csv.named_reader(text, ',') catch e { return e.kind is :duplicate_column }
-  false
-}
-
-// Puts each unused column's number before its name.
-fn with_other_columns_numbered(text: Str) -> Text {
-  var header = csv.reader(text, ','), changes = List<csv.Change>()
-  _ = header.next()
-  needed = csv.column_names<Row>()
-  for i, name in header.row {
-    if not needed.has(name.trim()) { changes.push(:set(header.row_number, i, "{i + 1} {name}")) }
-  }
-
-  csv.with_changes(text, csv.Writer.for_programs(','), changes) catch csv.MissingRow { .. } {
-    panic("the header was just read")
-  }
 }
 
 // Has the reader split one line into cells. They have to end on that line, since two ditto marks
@@ -169,15 +150,40 @@ fn split_line(edit reader: csv.LineReader, text: Str, line: Size) -> csv.LineRes
   outcome
 }
 
-// Returns a reader for the rows below this header.
+// A column's name, as the CSV reader matches it.
+fn column_key(name: Str) -> Str { name.trim_chars(ascii_set(" \t")) }
+
+fn is_needed(name: Str) -> Bool { needed_columns.has(column_key(name)) }
+
+fn repeats_a_needed_column(reader: csv.LineReader) -> Bool {
+  for i, name in reader.names {
+    if reader.overridden[i] and is_needed(name) { return true }
+  }
+
+  false
+}
+
+// Returns a reader for the rows below this header, whose other columns may repeat a name.
 fn read_header(text: Str, line: Size) -> csv.LineReader {
-  var reader = csv.named_line_reader_with(csv.Options { max_row_bytes: system.no_limit })
+  var reader = csv.named_line_reader_with(csv.Options {
+    header_rules: csv.HeaderRules { duplicate_names: :first },
+    max_row_bytes: system.no_limit,
+  })
 
   // The reader would drop a byte-order mark from its first line, but the file's is already gone.
   _ = reader.add_line("")
-  renamed = if repeats_a_name(text) { with_other_columns_numbered(text) } else { none }
-  _ = split_line(edit reader, renamed else text, line)
+  _ = split_line(edit reader, text, line)
+  if repeats_a_needed_column(reader) { fail csv.ParseError { line, kind: :duplicate_column } }
   reader
+}
+
+// Lists the columns that may have been meant for a missing one. The CSV reader's own list would
+// have a repeated name twice, and a long one cut short.
+fn other_columns_hint(names: [Text]) -> Text {
+  others = Set.of(names.filter(name => not is_needed(name))).keys()
+  if others.is_empty() { return "" }
+  listed = others.first_items(3).map(name => "'{name}'").join(" or ")
+  "no field matches {listed}{if others.size > 3 { " or some more" } else { "" }}"
 }
 
 // Whether the first cell begins with #. This looks at the line itself, since a comment may not be
@@ -190,7 +196,9 @@ fn read_row(edit reader: csv.LineReader, text: Str, line: Size) -> Row {
   if is_comment(text) { fail BadLine { line, flaw: :comment } }
   if split_line(edit reader, text, line) is not :row { panic("only a blank line isn't a row") }
   reader.decode<Row>(csv.RecordOptions { trim_cells: true }) catch e {
-    fail csv.RecordError { ..e, line }
+    is_missing = not reader.names.any(name => column_key(name) == column_key(e.column))
+    hint = if is_missing { other_columns_hint(reader.names) } else { e.hint }
+    fail csv.RecordError { ..e, line, hint }
   }
 }
 
@@ -206,6 +214,7 @@ pub fn read_night(text: Str) -> List<Observation> {
   claim if fails {
     fails BadRow
       or has_reader_failed()
+      or repeats_a_needed_column returned true
       or filled_count(text.lines()) <= 1
       or has_flawed_line(text.lines())
   }
