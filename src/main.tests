@@ -742,6 +742,22 @@ test "a missing column's error lists the others as they're spelled, even if one 
   expect_refusal(list, reason)
 }
 
+test "the line of the first byte that isn't UTF-8 is given" with scenarios {
+  above = each("target,seconds,azimuth,rotator,note\nη Car,0,10,5,clear\n", "\u{feff}\r\n\r\n")
+  rest = each<List<u8>>(
+    concat(["η Car,60,11,5,20", [u8(0xb0)], "C\nη Car,90,12,5,19", [u8(0xb0)], "C\n"]),
+    [0xb0],
+    [0xc2, '\n', '\n'],  // This is the first half of a character.
+  )
+  list = concat([above, rest])
+  reason = "line 3: it isn't UTF-8 text"
+  with_tool(() => {
+    write_file("latin", list)
+    expect run_command("--csv telescope latin") == refusal("latin: {reason}")
+    expect run_command("telescope", input: list) == refusal("standard input: {reason}")
+  })
+}
+
 test "the whole report agrees with a model" (night: model.Night) with scenarios {
   has_plan = each(false, true)
   arguments = if has_plan { "generated --plan" } else { "generated" }
@@ -771,7 +787,7 @@ test "bad input is named, and no report is printed" with scenarios {
     expect run_command("telescope", input: demo_night + "M51,60,47,247\n")
       == refusal("standard input: line 19: the time isn't later than the row before")
     write_file("latin", [u8(0xe9)])
-    expect run_command("telescope latin") == refusal("latin: it isn't UTF-8 text")
+    expect run_command("telescope latin") == refusal("latin: line 1: it isn't UTF-8 text")
     expect run_command("").exit_code == 2
   })
 }
