@@ -39,7 +39,12 @@ fn read_text(file: cli.File?) -> Text {
     fail Failure { cause: :input, message: "{e.unquoted()}" }
   }
 
-  bytes.into_text() else fail bad_input(file, "it isn't UTF-8 text")
+  if bytes.find_invalid_utf8() is some(at) {
+    line = bytes[..at].count(byte => byte == '\n') + 1
+    fail bad_input(file, "line {line}: it isn't UTF-8 text")
+  }
+
+  bytes.into_text() else panic("every byte is valid")
 }
 
 fn run(options: Options) {
