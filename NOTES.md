@@ -1,15 +1,11 @@
 # Notes
 
 ## Open questions
-**May the CSV's `tracking` be rounded up past a cable limit?** The ticket for `--csv` says to round it to the nearest second, but the control system tracks for as long as it's told. An exposure that meets a limit after 66.666 s would be given 67, which breaks rule 2. So rule 2 is kept, and `tracking` is rounded down in just two cases:
-- The exposure stops early, at a limit or at a step that's too fast.
-- It finishes, but an axis would pass a limit in the added part of a second. The list says nothing of that time, so each axis is taken to keep turning as in its last step.
-
-If the control system stops at a limit by itself, these could be rounded to the nearest too.
+None.
 
 ## Rules that must always hold
 1. The telescope points where I asked: each chosen position is the requested direction plus a whole number of turns, on the mount and on the rotator.
-2. Neither axis is sent past a limit, at the start or for as long as I'm told that tracking can last. For that long, neither has to turn faster than its speed. That goes for the CSV's whole seconds too.
+2. Neither axis is sent past a limit, at the start or for as long as I'm told that tracking can last. For that long, neither has to turn faster than its speed. That goes for the CSV's whole seconds too, since the control system doesn't stop at a limit by itself.
 3. If any starting choice can finish my exposure, one of those is chosen.
 4. If none can, I'm told how long tracking can last, and no other choice would last longer.
 5. The telescope never goes the long way round for nothing, such as to avoid a limit that tracking would never reach.

@@ -648,6 +648,25 @@ test "the CSV never has the control system track past a limit" with scenarios {
     """)
 }
 
+test "the CSV rounds tracking down at a limit, and otherwise to the nearest second" with scenarios {
+  list = """
+    target,seconds,azimuth,rotator
+    Edge,0,290,10
+    Edge,600,303,12
+    E,0,290,10
+    E,600.6,300,10
+    F,0,280,10
+    F,600.6,290,10
+
+    """
+  expect_csv("--csv narrow", list, """
+    1,Edge,290,10,55,461,stops
+    2,E,290,10,5,600,finishes
+    3,F,280,10,10,601,finishes
+
+    """)
+}
+
 test "the CSV's names are as they were read, even those that the report changes" with scenarios {
   list = "target,seconds,azimuth,rotator\r\n \u{feff}A\x1b ,0,180,0\r\n"
   rows = "1,\u{feff}A\x1b,180,0,0,0,finishes\n"
