@@ -74,3 +74,16 @@ awk 'BEGIN {
 }' > expected
 "$PROGRAM" --csv narrow list | cmp expected -
 "$PROGRAM" --csv --plan narrow list | cmp expected -
+
+# A fault that's added below those 200,001 lines is found on its own line, and nothing is printed.
+expect_refusal() {
+  code=0
+  { cat list; printf "$1"; } | "$PROGRAM" --csv narrow > choices 2> report || code=$?
+  [ "$code" = 2 ] && [ ! -s choices ] || { echo "'$1' exited with $code, or printed"; exit 1; }
+  expect_text "line 200002: $2"
+}
+
+expect_refusal '"M\n45",0,250,0\n' "a cell holds a line break"
+expect_refusal '#M45,0,250,0\n' "a list can't have comments"
+expect_refusal '\302\240,0,250,0\n' "the target has no name"
+expect_refusal 'M45\260,0,250,0\n' "it isn't UTF-8 text"
