@@ -207,8 +207,14 @@ pub fn read_night(text: Str) -> List<Observation> {
   claim if succeeds { is_listed_by(result, decoded_rows()) }
   claim (fails BadRow) == not are_acceptable(decoded_rows())
 
-  // No line is swallowed by another, or read twice.
+  // No line is swallowed by another, or read twice. Each is split in its turn, under its own
+  // number.
   claim if succeeds { decoded_rows().size == filled_count(text.lines()) - 1 }
+  claim before split_line(_, given, line) {
+    not given.is_empty()
+      and text.lines().get(line - 1) == given
+      and filled_count(text.lines()[..line - 1]) == split_line.calls.size
+  }
 
   // A good list is never turned away.
   claim if fails {
@@ -227,6 +233,7 @@ pub fn read_night(text: Str) -> List<Observation> {
     invariant rows == decoded_rows() and is_listed_by(night, rows)
     invariant are_acceptable(rows)
     invariant rows.size == filled_count(lines[..i]) - 1
+    invariant split_line.calls.size == rows.size + 1
 
     if lines[i].is_empty() { continue }
     row = read_row(edit reader, lines[i], i + 1)
