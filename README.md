@@ -94,7 +94,7 @@ number,target,mount,rotator,turning,tracking,outcome
 
 There's one row for each observation, numbered as in the report, and every line ends in a line feed.
 
-- `target` is the name from the list, without any spaces or tabs around it. It's in double quotes just when it holds a comma, a double quote or a line break, and its own double quotes are doubled.
+- `target` is the name from the list, without any white space around it. It's in double quotes just when it holds a comma or a double quote, and its own double quotes are doubled.
 - `mount` and `rotator` are the report's starts, in degrees.
 - `turning` is the time to get there, and `tracking` is how long tracking lasts. Both are rounded to the nearest second, with a half going up, except as below. Rounding changes no start.
 - `outcome` is `finishes`, `stops` or `out of reach`. A target that's out of reach has its starts and times empty, as in `2,Gap,,,,,out of reach`.
@@ -128,6 +128,21 @@ The list needs no final line break. **One that's cut short can't be told from a 
 
 Angles are in degrees, from -3600 to 3600, and speeds are from 0.001 to 360. Both have at most six decimal places. Times have at most three, and go up to a million seconds. Anything else is refused, and never rounded. Write the list's numbers out in full, since one such as 1.9218e+02 is refused too.
 
+## Lists that are edited by hand
+These rules hold with or without `--csv` and `--plan`. A list that's refused exits with 2, and prints nothing on standard output. Lines end in LF or CR LF, and count from 1, with the header and any blank lines. If a list has several faults, just one is reported.
+
+**Each line is one row.** Below the header, every line that isn't blank is one row of one observation. A blank line has nothing on it, so one with only spaces or commas is refused.
+
+**No cell may hold a line break,** which is a line feed or a carriage return. That includes the header, names and ignored columns. The message gives the line where the row begins. A ditto mark (`"`) opens a quoted cell, so it's refused too, and so is a note of two lines, since they can't be told apart. A quoted cell can still hold commas and doubled quotes. Two ditto marks on one line, as in `","`, are such a cell, so that row is refused for being a cell short.
+
+**A list can't have comments.** A row below the header is refused, with its line, if its first cell begins with `#` after any white space, quoted or not. So delete a target's rows to leave it out. A `#` anywhere else, or in the header, is ordinary text. If `target` isn't the first column, `#M45` is just a name, and **is still observed.** So is `//M45`, or a name with any other mark.
+
+**White space at either end of a name is dropped,** for comparing and for printing. That's all of Unicode's, such as a no-break space, though a line break there is still refused. If nothing is left, the target has no name, and the list is refused. Otherwise names are compared exactly, so other capitals, a no-break space inside a name, or another way to encode ö make a different name. So does a zero-width space or a byte-order mark, which aren't white space. Around a quoted name, the spaces have to be inside the quotes, or the row is refused. Numbers and column names only lose spaces and tabs.
+
+**An error only names lines and columns that are in the file.** If a needed column is missing, the message names it, gives the first row's line, and lists the first three other names in the header. Each is given once, as it's spelled there, though control characters other than a tab are escaped.
+
+**A byte that isn't UTF-8** is refused even in an ignored column, and the message gives the line of the first one. The same goes for the telescope's file.
+
 ## What's proved
 These hold for every telescope and every list. The proofs begin at the numbers and names that are read from the two files, and end at those that go into the report or the CSV. Reading and printing the digits is only tested.
 
@@ -135,10 +150,11 @@ The proofs take the list at its word: each axis turns steadily between rows, and
 
 **Reading the two files**
 - Each axis's limits, speed and parked position are the ones in the telescope's file.
-- Every row is used, in order. An observation's tracks have just its rows' times and directions, and its exposure ends at its last row.
+- Each line that isn't blank is read once, in order. If the list is accepted, each of those below the header gives exactly one row of one observation.
+- Every row is used, in order. An observation has its rows' name, without the white space around it. Its tracks have just its rows' times and directions, and its exposure ends at its last row.
 - Every step of a track is less than half a turn.
-- A row whose cells can be read is accepted just when it names a target, and either is at 0 seconds or continues the row before. To continue it, it needs the same target, a later time, and neither direction exactly opposite.
-- A list in UTF-8 is refused for no other reason, unless it has no rows, or its header, a row or a cell can't be read. A number that's out of range counts as one that can't be read.
+- A row whose cells can be read is accepted just when it names a target, and either is at 0 seconds or continues the row before. To continue it, it needs the same name, a later time, and neither direction exactly opposite.
+- A list in UTF-8 is refused for no other reason, unless it has no rows, a comment, a carriage return inside a line or a needed column twice, or its header, a row or a cell can't be read. A number that's out of range, or a quote that's still open at the end of its line, counts as one that can't be read.
 
 **The new rule's choices**
 - If any start can finish the exposure, within both axes' limits and speeds, the chosen one does. Otherwise no start would last a millisecond longer.
@@ -180,12 +196,14 @@ Nothing is proved about the C, which runs in a sandbox. Each of its answers is c
 These are only tested:
 - That the C function takes the shorter turn.
 - Turning the text of the two files into numbers.
-- That a list is accepted, with no row lost or changed, when two of its other columns have the same name. Its header is rewritten first.
+- Which rows are comments, and that those and cells with line breaks are always refused.
+- Which characters are dropped around a name.
+- That other columns may have the same name, and needed ones may not.
 - Counting the sequence breaks that were found, and the subtraction that gives the turning saved by the plan.
 - That the command passes what it read to the comparison and the plan, and prints each result in the right place, with the right words and digits.
 - That the CSV is made from the new rule's choices, or the plan's with `--plan`.
 - That the CSV has no needless quotes, and that its lines end in a line feed alone.
 - That the CSV reads back as above when a name in the list begins with a byte-order mark (U+FEFF).
-- Error messages and exit codes.
+- Error messages, with the lines and columns that they name, and exit codes.
 
 Generated nights are compared with two models, each of which tries every start. One, in src/nights.tests, has round angles and so many ties, and moves the telescope a second at a time. The other, src/model.tests, has odd angles and speeds, uneven samples, and steps with just enough time or a millisecond too little. It writes both files, and predicts where each exposure ends and every word of the command's report, totals included, and of its CSV. For `--plan`, it tries every plan. So does src/plans.tests, on round angles with up to three starts for each axis.
