@@ -1,7 +1,7 @@
 # Notes
 
 ## Open questions
-None.
+**Should a space outside a name's quotes be dropped too?** Rule 14 is taken to be about the spaces within a name's cell, so `" M31, core "` is read as `M31, core`. A space before the opening quote or after the closing one isn't valid CSV, so that list is refused, with the row's line.
 
 ## Rules that must always hold
 1. The telescope points where I asked: each chosen position is the requested direction plus a whole number of turns, on the mount and on the rotator.
