@@ -1,8 +1,12 @@
 // These tests run the real main on a simulated machine.
 
 import server/scenarios { CommandResult, run_command, write_file }
+import ./angles { Angle }
+import ./axes { Axis }
+import ./helpers { narrow_mount, telescope }
 import ./model
 import ./old_rule { OldRule }
+import ./telescopes { Pose, Telescope }
 
 const demo_telescope: Str = embed "../demo/telescope.json"
 const demo_night: Str = embed "../demo/night.csv"
@@ -33,9 +37,26 @@ test "--plan may come before, between or after the files" with scenarios {
   })
 }
 
-fn expect_report(list: Str, report: Str) {
+fn axis_entry(axis: Axis, parked: Angle) -> Text {
+  "\{\"low\": {axis.low}, \"high\": {axis.high}, \"speed\": {axis.speed}, \"parked\": {parked}}"
+}
+
+fn description_of(on: Telescope, parked: Pose) -> Text {
+  mount = axis_entry(on.mount, parked.mount)
+  "\{\"mount\": {mount}, \"rotator\": {axis_entry(on.rotator, parked.rotator)}}"
+}
+
+// Expects the command to print just this, and to exit with 0. `parked` is where the mount begins.
+fn expect_output(
+  options: Str,
+  list: Str,
+  stdout: Str,
+  on: Telescope = telescope,
+  parked: Angle = 180,
+) {
   with_tool(() => {
-    expect run_command("telescope", input: list) == CommandResult { stdout: report }
+    write_file("described", description_of(on, Pose { mount: parked, rotator: 0 }))
+    expect run_command("described {options}", input: list) == CommandResult { stdout }
   })
 }
 
@@ -48,7 +69,7 @@ test "a track near the zenith stops where the mount can't keep up" with scenario
     Zenith,1200,269.32,87.99
 
     """
-  expect_report(list, """
+  expect_output("", list, """
     #  Target  Exposure  Rule   Mount  Rotator  Turning  Tracking
     1  Zenith    1200 s  old   90.68°  -87.99°  44.66 s  stops after 590 s, too fast for the mount
                          new   90.68°  -87.99°  44.66 s  stops after 590 s, too fast for the mount
@@ -77,7 +98,7 @@ test "a step at just an axis's speed is fine, and a millionth of a degree more i
     Next,0,20,40
 
     """
-  expect_report(list, """
+  expect_output("", list, """
     #  Target  Exposure  Rule  Mount  Rotator  Turning  Tracking
     1  Exact       10 s  old    -10°       0°     95 s  finishes
                          new    -10°       0°     95 s  finishes
@@ -111,7 +132,7 @@ test "the axes that the first such step is too fast for are named" with scenario
     Both,61,198,6
 
     """
-  expect_report(list, """
+  expect_output("", list, """
     #  Target  Exposure  Rule  Mount  Rotator  Turning  Tracking
     1  Spin       111 s  old    180°       0°      0 s  stops after 100 s, too fast for the rotator
                          new    180°       0°      0 s  stops after 100 s, too fast for the rotator
@@ -140,7 +161,7 @@ test "a limit that's met before a step that's too fast is still avoided" with sc
     Early,900,320,0
 
     """
-  expect_report(list, """
+  expect_output("", list, """
     #  Target  Exposure  Rule  Mount  Rotator  Turning  Tracking
     1  Early      900 s  old    260°       0°     40 s  stops after 300 s, at the mount's limit
                          new   -100°       0°    140 s  stops after 600 s, too fast for the mount
@@ -168,7 +189,7 @@ test "the long way isn't taken to avoid a limit that tracking would never reach"
     Next,0,245,0
 
     """
-  expect_report(list, """
+  expect_output("", list, """
     #  Target  Exposure  Rule  Mount  Rotator  Turning  Tracking
     1  Late       900 s  old    230°       0°     25 s  stops after 300 s, too fast for the mount
                          new    230°       0°     25 s  stops after 300 s, too fast for the mount
@@ -196,7 +217,7 @@ test "only the speed is named if a limit is met at the same time" with scenarios
     Tie,610,271,50
 
     """
-  expect_report(list, """
+  expect_output("", list, """
     #  Target  Exposure  Rule  Mount  Rotator  Turning  Tracking
     1  Tie        610 s  old    260°       0°     40 s  stops after 600 s, too fast for the rotator
                          new    260°       0°     40 s  stops after 600 s, too fast for the rotator
@@ -220,7 +241,7 @@ test "a large step is taken the shorter way, and a list needs no final line brea
     Coarse,0,100,0
     Coarse,7200,290,0
     """
-  expect_report(list, """
+  expect_output("", list, """
     #  Target  Exposure  Rule  Mount  Rotator  Turning  Tracking
     1  Coarse    7200 s  old    100°       0°     40 s  finishes
                          new    100°       0°     40 s  finishes
@@ -236,14 +257,6 @@ test "a large step is taken the shorter way, and a list needs no final line brea
     Extra turning time: 0 s
 
     """)
-}
-
-fn expect_plan(list: Str, report: Str, parked: Int = 180, rotator_limit: Int = 200) {
-  description = demo_telescope.replace("180", "{parked}").replace("200", "{rotator_limit}")
-  with_tool(() => {
-    write_file("changed", description)
-    expect run_command("--plan changed", input: list) == CommandResult { stdout: report }
-  })
 }
 
 test "the plan takes a longer turn that saves more later" with scenarios {
@@ -286,7 +299,7 @@ test "the plan takes a longer turn that saves more later" with scenarios {
     Turning saved by the plan: 70 s
 
     """
-  expect_plan(list, report)
+  expect_output("--plan", list, report)
 }
 
 test "the plan unwinds before a sequence, and the turning saved is negative" with scenarios {
@@ -320,7 +333,7 @@ test "the plan unwinds before a sequence, and the turning saved is negative" wit
     Turning saved by the plan: -2 s
 
     """
-  expect_plan(list, report, parked: 260)
+  expect_output("--plan", list, report, parked: 260)
 }
 
 test "a sequence break that only lost tracking would avoid is kept" with scenarios {
@@ -359,7 +372,7 @@ test "a sequence break that only lost tracking would avoid is kept" with scenari
     Turning saved by the plan: 0 s
 
     """
-  expect_plan(list, report)
+  expect_output("--plan", list, report)
 }
 
 test "the plan's rotator goes the long way while the mount is turning" with scenarios {
@@ -398,7 +411,7 @@ test "the plan's rotator goes the long way while the mount is turning" with scen
     Turning saved by the plan: 70 s
 
     """
-  expect_plan(list, report)
+  expect_output("--plan", list, report)
 }
 
 test "a sequence carries on past a target that's out of reach" with scenarios {
@@ -437,7 +450,8 @@ test "a sequence carries on past a target that's out of reach" with scenarios {
     Turning saved by the plan: 80 s
 
     """
-  expect_plan(list, report, rotator_limit: 100)
+  on = Telescope { ..telescope, rotator: Axis { low: -100, high: 100, speed: 4 } }
+  expect_output("--plan", list, report, on)
 }
 
 test "the plan looks past interrupted exposures, and tracks them for as long" with scenarios {
@@ -487,7 +501,7 @@ test "the plan looks past interrupted exposures, and tracks them for as long" wi
     Turning saved by the plan: 65 s
 
     """
-  expect_plan(list, report)
+  expect_output("--plan", list, report)
 }
 
 test "a turn of exactly 180° isn't a break, and a millionth of a degree more is" with scenarios {
@@ -531,7 +545,7 @@ test "a turn of exactly 180° isn't a break, and a millionth of a degree more is
     Turning saved by the plan: 0.001 s
 
     """
-  expect_plan(list, report, parked: 0)
+  expect_output("--plan", list, report, parked: 0)
 }
 
 test "--csv may come before, between or after the files" with scenarios {
@@ -541,31 +555,27 @@ test "--csv may come before, between or after the files" with scenarios {
   })
 }
 
-fn expect_csv(arguments: Str, list: Str, rows: Str) {
-  stdout = "number,target,mount,rotator,turning,tracking,outcome\n{rows}"
-  with_tool(() => {
-    write_file("narrow", demo_telescope.replace(`-270, "high": 270`, `0, "high": 300`))
-    write_file("parked", demo_telescope.replace("180", "260"))
-    expect run_command(arguments, input: list) == CommandResult { stdout }
-  })
-}
-
+const csv_header = "number,target,mount,rotator,turning,tracking,outcome"
 const demo_sequence: Str = embed "../demo/sequence.csv"
 
 test "the CSV has the new rule's choices" with scenarios {
-  expect_csv("telescope --csv", demo_sequence, """
+  rows = """
+    {csv_header}
     1,WASP-12,250,0,35,600,finishes
     2,WASP-12,-98,0,179,600,finishes
 
-    """)
+    """
+  expect_output("--csv", demo_sequence, rows)
 }
 
 test "with --plan, the CSV has the plan's choices" with scenarios {
-  expect_csv("--plan telescope --csv", demo_sequence, """
+  rows = """
+    {csv_header}
     1,WASP-12,-110,0,145,600,finishes
     2,WASP-12,-98,0,1,600,finishes
 
-    """)
+    """
+  expect_output("--plan --csv", demo_sequence, rows)
 }
 
 test "the CSV's times are rounded, and its starts aren't" with scenarios {
@@ -578,13 +588,15 @@ test "the CSV's times are rounded, and its starts aren't" with scenarios {
     D,30.25,199,359.5
 
     """
-  expect_csv("--csv telescope", list, """
+  rows = """
+    {csv_header}
     1,A,185,0,3,0,finishes
     2,B,189.998,0.000001,2,0,finishes
     3,C,190.996,-0.5,0,0,finishes
     4,D,198.5,-0.5,4,30,finishes
 
-    """)
+    """
+  expect_output("--csv", list, rows)
 }
 
 test "the CSV says which exposures stop, and which are out of reach" with scenarios {
@@ -601,13 +613,15 @@ test "the CSV says which exposures stop, and which are out of reach" with scenar
     Limit,60,301,5
 
     """
-  expect_csv("--csv narrow", list, """
+  rows = """
+    {csv_header}
     1,Edge,290,10,55,444,stops
     2,Gap,,,,,out of reach
     3,Zenith,100,0,100,590,stops
     4,Limit,300,5,95,0,stops
 
-    """)
+    """
+  expect_output("--csv", list, rows, on: narrow_mount)
 }
 
 test "the CSV quotes just the names that need it" with scenarios {
@@ -620,13 +634,15 @@ test "the CSV quotes just the names that need it" with scenarios {
     +41 1234,0,183,4
 
     """
-  expect_csv("--csv --plan telescope", list, """
+  rows = """
+    {csv_header}
     1,"M31, core",170,0,5,60,finishes
     2,"The ""Eyes""\",175,4,2,0,finishes
     3,η Car,181,4,3,0,finishes
     4,+41 1234,183,4,1,0,finishes
 
-    """)
+    """
+  expect_output("--csv --plan", list, rows)
 }
 
 test "the CSV never has the control system track past a limit" with scenarios {
@@ -640,12 +656,14 @@ test "the CSV never has the control system track past a limit" with scenarios {
     Clear,60.5,290,0
 
     """
-  expect_csv("--csv narrow", list, """
+  rows = """
+    {csv_header}
     1,Stops,280,0,50,66,stops
     2,Touches,290,0,5,60,finishes
     3,Clear,280,0,10,61,finishes
 
-    """)
+    """
+  expect_output("--csv", list, rows, on: narrow_mount)
 }
 
 test "the CSV rounds tracking down at a limit, and otherwise to the nearest second" with scenarios {
@@ -659,18 +677,20 @@ test "the CSV rounds tracking down at a limit, and otherwise to the nearest seco
     F,600.6,290,10
 
     """
-  expect_csv("--csv narrow", list, """
+  rows = """
+    {csv_header}
     1,Edge,290,10,55,461,stops
     2,E,290,10,5,600,finishes
     3,F,280,10,10,601,finishes
 
-    """)
+    """
+  expect_output("--csv", list, rows, on: narrow_mount)
 }
 
 test "the CSV's names are as they were read, even those that the report changes" with scenarios {
   list = "target,seconds,azimuth,rotator\r\n \u{feff}A\x1b ,0,180,0\r\n"
-  rows = "1,\u{feff}A\x1b,180,0,0,0,finishes\n"
-  expect_csv("--csv telescope", list, rows)
+  rows = "{csv_header}\n1,\u{feff}A\x1b,180,0,0,0,finishes\n"
+  expect_output("--csv", list, rows)
 }
 
 test "a bad row prints none of the CSV, not even its header" with scenarios {
@@ -726,7 +746,7 @@ test "a # in the header or in a later cell is ordinary text" with scenarios {
     2,#5,60,171,0,# thin cloud
 
     """
-  expect_csv("--csv telescope", list.replace("\n", "\r\n"), "1,#5,170,0,5,60,finishes\n")
+  expect_output("--csv", list.replace("\n", "\r\n"), "{csv_header}\n1,#5,170,0,5,60,finishes\n")
 }
 
 test "a pasted space beside a name doesn't break its sequence" with scenarios {
@@ -738,11 +758,13 @@ test "a pasted space beside a name doesn't break its sequence" with scenarios {
     WASP-12\u{a0},600,275,0
 
     """
-  expect_csv("--csv --plan parked", list, """
+  rows = """
+    {csv_header}
     1,WASP-12,-110,0,185,600,finishes
     2,WASP-12,-98,0,1,600,finishes
 
-    """)
+    """
+  expect_output("--csv --plan", list, rows, parked: 260)
 }
 
 test "a no-break space isn't a name" with scenarios {
@@ -847,10 +869,10 @@ test "damaged input is refused or reported on" (is_night: Bool, position: u16, n
   }
 
   list: Text = if is_night { damaged(demo_night, position, new_byte) } else { demo_night }
-  (telescope, parked) = inputs.read_telescope(description) catch _ { return }
+  (described, parked) = inputs.read_telescope(description) catch _ { return }
   night = inputs.read_night(list) catch _ { return }
-  comparisons = nights.compare(telescope, parked, night)
+  comparisons = nights.compare(described, parked, night)
   expect reports.report(comparisons).contains("Extra turning time")
-  planned = plans.compare_plan(telescope, parked, night, comparisons)
+  planned = plans.compare_plan(described, parked, night, comparisons)
   expect reports.report(comparisons, planned).contains("Turning saved by the plan")
 }

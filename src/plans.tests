@@ -1,7 +1,5 @@
 import ./axes { Axis, Speed }
-import ./helpers { frame, telescope }
-
-const narrow = Telescope { ..telescope, rotator: Axis { low: -90, high: 90, speed: 4 } }
+import ./helpers { frame, narrow_rotator, telescope }
 
 fn starts(on: Telescope, parked: (Angle, Angle), night: [Observation]) -> List<(Angle, Angle)> {
   plan(on, Pose { mount: parked.0, rotator: parked.1 }, night)
@@ -19,9 +17,9 @@ test "a sequence is kept whole, even if that takes more turning" {
 test "a target that's out of reach neither ends a sequence nor begins one" {
   skipped = frame(each("A", "B"), [0], [180])
   last = frame("A", [262, 275], [0, 0])
-  expect starts(narrow, (260, 0), [frame("A", [250, 260], [0, 0]), skipped, last])
+  expect starts(narrow_rotator, (260, 0), [frame("A", [250, 260], [0, 0]), skipped, last])
     == [(-110, 0), (-98, 0)]
-  expect starts(narrow, (260, 0), [frame("B", [250, 260], [0, 0]), skipped, last])
+  expect starts(narrow_rotator, (260, 0), [frame("B", [250, 260], [0, 0]), skipped, last])
     == [(250, 0), (-98, 0)]
 }
 
@@ -47,7 +45,7 @@ test "an axis goes the long way while the other turns, but only if that saves so
 
 test "a night with nothing in reach has no attempts" {
   night = List.filled(each(0..3), frame("A", [0], [180]))
-  expect plan(narrow, Pose { mount: 0, rotator: 0 }, night)
+  expect plan(narrow_rotator, Pose { mount: 0, rotator: 0 }, night)
     == List<Attempt?>.filled(night.size, none)
 }
 

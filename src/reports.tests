@@ -1,19 +1,17 @@
-import ./axes { Axis }
-import ./helpers { observation_of, telescope }
+import ./helpers { narrow_rotator, observation_of, telescope }
 import ./nights { compare }
-import ./telescopes { Observation, Pose, Telescope }
+import ./telescopes { Observation, Pose }
 
 const parked = Pose { mount: 240, rotator: 0 }
 
 test "each kind of outcome is shown and added up" {
-  narrow = Telescope { ..telescope, rotator: Axis { low: -90, high: 90, speed: 4 } }
   night = [
     observation_of([250, 280], [0, 0]),
     observation_of([0, 0], [180, 180]),
     observation_of([260.5, 262.5], [80, 120]),
     observation_of([0], [0]),
   ]
-  expect report(compare(narrow, parked, night)) == """
+  expect report(compare(narrow_rotator, parked, night)) == """
     #  Target  Exposure  Rule   Mount  Rotator  Turning  Tracking
     1  Vega       100 s  old     250°       0°      5 s  stops after 66.666 s, at the mount's limit
                          new    -110°       0°    175 s  finishes (interruption avoided)

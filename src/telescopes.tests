@@ -1,4 +1,4 @@
-import ./helpers { observation_of, telescope }
+import ./helpers { narrow_rotator, observation_of, telescope }
 
 const current = Pose { mount: 240, rotator: 170 }
 
@@ -28,11 +28,11 @@ test "the mount doesn't go the long way if the rotator stops first anyway" {
 }
 
 test "there's no choice if the target is out of one axis's reach" {
-  narrow = Telescope { ..telescope, rotator: Axis { low: -90, high: 90, speed: 4 } }
-  expect narrow.choose(observation_of([0], [91]), Pose { mount: 0, rotator: 0 }) is none
+  expect narrow_rotator.choose(observation_of([0], [91]), Pose { mount: 0, rotator: 0 }) is none
 
   // Coming within reach later doesn't help.
-  expect narrow.choose(observation_of([0, 0], [91, 60]), Pose { mount: 0, rotator: 0 }) is none
+  expect narrow_rotator.choose(observation_of([0, 0], [91, 60]), Pose { mount: 0, rotator: 0 })
+    is none
 }
 
 fn courses(mount: [Angle], rotator: [Angle]) -> List<(Angle, Angle, Angle, Angle)> {
@@ -56,6 +56,5 @@ test "if the rotator stops first, each start of the mount that lasts until then 
 }
 
 test "a target that's out of reach has no course" {
-  narrow = Telescope { ..telescope, rotator: Axis { low: -90, high: 90, speed: 4 } }
-  expect narrow.longest_courses(observation_of([0], [91])).is_empty()
+  expect narrow_rotator.longest_courses(observation_of([0], [91])).is_empty()
 }
