@@ -72,43 +72,31 @@ test "the CSV's times are rounded, and its starts aren't" with scenarios {
   expect_output("--csv", list, rows)
 }
 
-test "the CSV never has the control system track past a limit" with scenarios {
+test "the CSV rounds tracking down at a limit, and otherwise to the nearest second" with scenarios {
   list = """
     target,seconds,azimuth,rotator
+    Stops,0,290,10
+    Stops,600,303,12
     Stops,0,280,0
     Stops,100,310,0
+    Touches,0,290,10
+    Touches,600.6,300,10
     Touches,0,290,0
     Touches,60.5,300,0
+    Clear,0,280,10
+    Clear,600.6,290,10
     Clear,0,280,0
     Clear,60.5,290,0
 
     """
   rows = """
     {csv_header}
-    1,Stops,280,0,50,66,stops
-    2,Touches,290,0,5,60,finishes
-    3,Clear,280,0,10,61,finishes
-
-    """
-  expect_output("--csv", list, rows, on: narrow_mount)
-}
-
-test "the CSV rounds tracking down at a limit, and otherwise to the nearest second" with scenarios {
-  list = """
-    target,seconds,azimuth,rotator
-    Edge,0,290,10
-    Edge,600,303,12
-    E,0,290,10
-    E,600.6,300,10
-    F,0,280,10
-    F,600.6,290,10
-
-    """
-  rows = """
-    {csv_header}
-    1,Edge,290,10,55,461,stops
-    2,E,290,10,5,600,finishes
-    3,F,280,10,10,601,finishes
+    1,Stops,290,10,55,461,stops
+    2,Stops,280,0,10,66,stops
+    3,Touches,290,10,5,600,finishes
+    4,Touches,290,0,5,60,finishes
+    5,Clear,280,10,10,601,finishes
+    6,Clear,280,0,5,61,finishes
 
     """
   expect_output("--csv", list, rows, on: narrow_mount)
