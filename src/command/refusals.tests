@@ -1,7 +1,10 @@
 // What the command refuses, with its message and its exit code.
 import server/scenarios { CommandResult, run_command, write_file }
+import ../helpers { telescope }
 import ../main { demo_night, with_tool }
 import ../old_rule { OldRule }
+import ../telescopes { Pose }
+import ./runs { description_of }
 
 fn refusal(message: Str) -> CommandResult {
   CommandResult { exit_code: 2, stderr: "which-way: {message}\n" }
@@ -36,6 +39,14 @@ test "--plan and --csv change no error or exit code" with scenarios {
   })
 }
 
+test "a telescope that's parked past a limit is refused" with scenarios {
+  with_tool(() => {
+    write_file("described", description_of(telescope, Pose { mount: 180, rotator: 201 }))
+    expect run_command("described", input: "target,seconds,azimuth,rotator\nA,0,10,0\n")
+      == refusal(`described: "rotator": needs parked to be from low to high`)
+  })
+}
+
 test "a bad row prints none of the CSV, not even its header" with scenarios {
   list = "target,seconds,azimuth,rotator\nA,0,10,0\nA,60,11,0\nB,0,20,0\nB,600,200,0\n"
   reason = "a direction is opposite the one before, so add a row between them to say which way"
@@ -43,6 +54,11 @@ test "a bad row prints none of the CSV, not even its header" with scenarios {
     expect run_command("--csv telescope", input: list)
       == refusal("standard input: line 5: {reason}")
   })
+}
+
+test "a number with an exponent is refused, and blank lines count toward its line" with scenarios {
+  list = "target,seconds,azimuth,rotator\nA,0,10,0\n\nA,60,1.9218e+02,0\n"
+  expect_refusal(list, "azimuth: must be a number with at most 6 decimal places, on line 4")
 }
 
 const open_quote = "a cell holds a line break, or a quote isn't closed"
@@ -78,6 +94,17 @@ test "a target that's commented out is refused, and isn't observed" with scenari
 test "a no-break space isn't a name" with scenarios {
   list = "target,seconds,azimuth,rotator\n\u{a0},0,250,0\n"
   expect_refusal(list, "line 2: the target has no name")
+}
+
+test "a space outside a name's quotes is refused" with scenarios {
+  list = "target,seconds,azimuth,rotator\nM42,0,192.18,10.36\n \"M31, core\",0,170,0\n"
+  advice = "put the whole cell in quotes, and double any quote inside it"
+  expect_refusal(list, "an unquoted cell contains a quote, on line 3 ({advice})")
+}
+
+test "a needed column that's given twice is refused on the header's line" with scenarios {
+  list = "\ntarget,seconds,azimuth,rotator,azimuth\nA,0,10,0,11\n"
+  expect_refusal(list, "two columns have the same name, on line 2")
 }
 
 test "a missing column's error lists the others as they're spelled, even if one repeats"

@@ -1,5 +1,8 @@
 // The report on the old rule and the new one.
 import server/scenarios
+import ../axes { Axis }
+import ../helpers { narrow_mount }
+import ../telescopes { Telescope }
 import ./runs { expect_output }
 
 test "a track near the zenith stops where the mount can't keep up" with scenarios {
@@ -199,4 +202,69 @@ test "a large step is taken the shorter way, and a list needs no final line brea
     Extra turning time: 0 s
 
     """)
+}
+
+test "both limits are named, and the next turn begins there, past a target that's out of reach"
+    with scenarios {
+  list = """
+    target,seconds,azimuth,rotator
+    Both,0,290,90
+    Both,100,310,110
+    Gap,0,330,0
+    Gap,60,299,0
+    Back,0,280,80
+    Back,60,281,81
+
+    """
+  report = """
+    #  Target  Exposure  Rule  Mount  Rotator  Turning  Tracking
+    1  Both       100 s  old    290°      90°     55 s  stops after 50 s, at both limits
+                         new    290°      90°     55 s  stops after 50 s, at both limits
+    2  Gap         60 s  old       -        -        -  out of reach
+                         new       -        -        -  out of reach
+    3  Back        60 s  old    280°      80°     10 s  finishes
+                         new    280°      80°     10 s  finishes
+
+                   Old rule  New rule
+    Finished              1         1
+    Interrupted           1         1
+    Out of reach          1         1
+    Exposure lost     110 s     110 s
+    Turning            65 s      65 s
+
+    Interruptions avoided: 0
+    Extra turning time: 0 s
+
+    """
+  on = Telescope { ..narrow_mount, rotator: Axis { low: -100, high: 100, speed: 4 } }
+  expect_output("", list, report, on)
+}
+
+test "avoiding an interruption can take less turning over the night" with scenarios {
+  list = """
+    target,seconds,azimuth,rotator
+    A,0,180,0
+    A,100,280,0
+    B,0,0,0
+
+    """
+  report = """
+    #  Target  Exposure  Rule  Mount  Rotator  Turning  Tracking
+    1  A          100 s  old    180°       0°     85 s  stops after 90 s, at the mount's limit
+                         new   -180°       0°     95 s  finishes (interruption avoided)
+    2  B            0 s  old      0°       0°    135 s  finishes
+                         new      0°       0°     40 s  finishes
+
+                   Old rule  New rule
+    Finished              1         2
+    Interrupted           1         0
+    Out of reach          0         0
+    Exposure lost      10 s       0 s
+    Turning           220 s     135 s
+
+    Interruptions avoided: 1
+    Extra turning time: -85 s
+
+    """
+  expect_output("", list, report, parked: 10)
 }

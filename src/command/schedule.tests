@@ -102,6 +102,28 @@ test "the CSV rounds tracking down at a limit, and otherwise to the nearest seco
   expect_output("--csv", list, rows, on: narrow_mount)
 }
 
+test "a repeated first row is an observation, and the CSV may round a gain or an exposure away"
+    with scenarios {
+  list = """
+    target,seconds,azimuth,rotator
+    A,0,260,0
+    A,0,260,0
+    A,600,270,0
+    A,600.4,270.01,0
+    B,0,280,0
+    B,0.4,280,0
+
+    """
+  rows = """
+    {csv_header}
+    1,A,260,0,40,0,finishes
+    2,A,-100,0,180,600,finishes
+    3,B,-80,0,5,0,finishes
+
+    """
+  expect_output("--csv", list, rows)
+}
+
 test "the CSV quotes just the names that need it" with scenarios {
   list = """
     target,seconds,azimuth,rotator
@@ -127,6 +149,26 @@ test "the CSV's names are as they were read, even those that the report changes"
   list = "target,seconds,azimuth,rotator\r\n \u{feff}A\x1b ,0,180,0\r\n"
   rows = "{csv_header}\n1,\u{feff}A\x1b,180,0,0,0,finishes\n"
   expect_output("--csv", list, rows)
+}
+
+test "an untidy list is read, and its names aren't escaped for a spreadsheet" with scenarios {
+  list = """
+    \u{feff}rotator, error ,azimuth,error,seconds,target
+
+    0,1, 170 ,2,0," =1+1 "
+    0,,171,,60,=1+1
+    4,,175,,0,\u{feff}M42
+    4,,181,,0,a\x1bb
+
+    """
+  rows = """
+    {csv_header}
+    1,=1+1,170,0,5,60,finishes
+    2,\u{feff}M42,175,4,2,0,finishes
+    3,a\x1bb,181,4,3,0,finishes
+
+    """
+  expect_output("--csv", list.replace("\n", "\r\n"), rows)
 }
 
 test "a # in the header or in a later cell is ordinary text" with scenarios {
