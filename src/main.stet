@@ -4,8 +4,8 @@
 import cli
 import io
 import system
+import ./comparisons
 import ./inputs
-import ./nights
 import ./plans
 import ./reports
 import ./schedules
@@ -55,7 +55,7 @@ fn run(options: Options) {
 
   list = read_text(options.night)
   night = inputs.read_night(list) catch e { fail bad_input(options.night, "{e}") }
-  comparisons = nights.compare(telescope, parked, night) catch e {
+  comparison = comparisons.compare(telescope, parked, night) catch e {
     fail Failure {
       cause: :old_rule,
       message: "the C function's answer for {e.target} is impossible",
@@ -63,20 +63,20 @@ fn run(options: Options) {
   }
 
   planned = if options.plan {
-    plans.compare_plan(telescope, parked, night, comparisons)
+    plans.compare_plan(telescope, parked, night, comparison)
   } else {
     none
   }
 
   // This is kept apart from the report, so that the tracks are freed before that's laid out.
   choices = if options.csv {
-    outcomes = planned?.by_plan else comparisons.map(both => both.by_new)
+    outcomes = planned?.by_plan else comparison.by_new
     schedules.schedule(telescope, night, outcomes)
   } else {
     none
   }
 
-  output = choices else reports.report(comparisons, planned)
+  output = choices else reports.report(comparison, planned)
   io.with_stdout(print => print(output)) catch e {
     fail Failure { cause: :output, message: "the report is incomplete: {e}" }
   }

@@ -74,8 +74,8 @@ test "damaged input is refused or reported on" (is_night: Bool, position: u16, n
   list: Text = if is_night { damaged(demo_night, position, new_byte) } else { demo_night }
   (described, parked) = inputs.read_telescope(description) catch _ { return }
   night = inputs.read_night(list) catch _ { return }
-  comparisons = nights.compare(described, parked, night)
-  expect reports.report(comparisons).contains("Extra turning time")
-  planned = plans.compare_plan(described, parked, night, comparisons)
-  expect reports.report(comparisons, planned).contains("Turning saved by the plan")
+  comparison = comparisons.compare(described, parked, night)
+  expect reports.report(comparison).contains("Extra turning time")
+  planned = plans.compare_plan(described, parked, night, comparison)
+  expect reports.report(comparison, planned).contains("Turning saved by the plan")
 }

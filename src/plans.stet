@@ -5,8 +5,9 @@ part proofs/plans
 import ./angles { Angle, Degrees }
 import ./attempts { Attempt, attempt }
 import ./axes { is_preferred }
-import ./nights { Comparison, are_compared, is_best, is_fair, is_nearest, poses_after }
-import ./sequences { Standing, are_breaks_of, find_breaks, has_break, is_long_turn, standing_after }
+import ./comparisons { Comparison, are_compared }
+import ./nights { is_best, is_fair, standing_after, takes_nearest, tracks_longest }
+import ./sequences { Standing, are_breaks_of, find_breaks, has_break, is_long_turn }
 import ./telescopes { Observation, Pose, Telescope }
 import ./tracks { Seconds }
 
@@ -94,20 +95,6 @@ fn Outlook.observe(
   if @index != index { return none }
   chosen = @best(telescope, from) else panic("an observation that's within reach has a choice")
   attempt(telescope, observation, from.pose, chosen.start)
-}
-
-// Whether this is what comes of a night's starts, each of which lasts as long as any can. It begins
-// parked, and is judged as the other rules are.
-spec fn tracks_longest(
-  telescope: Telescope,
-  parked: Pose,
-  night: [Observation],
-  outcomes: [Attempt?],
-) -> Bool {
-  outcomes.size == night.size and every i in 0..night.size {
-    is_fair(telescope, night[i], standing_after(parked, night, outcomes[..i]).pose, outcomes[i])
-      and is_best(telescope, night[i], outcomes[i])
-  }
 }
 
 // The sequence breaks in a night's first observations, and then their milliseconds of turning.
@@ -222,10 +209,10 @@ pub fn compare_plan(
   telescope: Telescope,
   parked: Pose,
   night: [Observation],
-  comparisons: [Comparison],
+  comparison: Comparison,
 ) -> Planned {
-  proved require are_compared(telescope, parked, night, comparisons)
-  spec by_new = comparisons.map(both => both.by_new)
+  proved require are_compared(telescope, parked, night, comparison)
+  spec by_new = comparison.by_new
   claim tracks_longest(telescope, parked, night, result.by_plan)
 
   // The plan tracks each target for just as long as the new rule, and its night is never worse.
@@ -237,22 +224,20 @@ pub fn compare_plan(
     agree_until(result.by_plan, by_new, night.size)
   }
 
-  claim are_breaks_of(parked, night, comparisons.map(both => both.by_old), result.old_breaks)
+  claim are_breaks_of(parked, night, comparison.by_old, result.old_breaks)
   claim are_breaks_of(parked, night, by_new, result.new_breaks)
   claim are_breaks_of(parked, night, result.by_plan, result.plan_breaks)
 
   by_plan = plan(telescope, parked, night)
-  new_outcomes = comparisons.map(both => both.by_new)
-  proof new_rule_is_nearest(telescope, parked, night, comparisons, new_outcomes)
-  prove if cost_of(parked, night, new_outcomes) == cost_of(parked, night, by_plan) {
-    agree_until(by_plan, new_outcomes, night.size)
+  prove if cost_of(parked, night, comparison.by_new) == cost_of(parked, night, by_plan) {
+    agree_until(by_plan, comparison.by_new, night.size)
   } by {
-    nearest_wins_ties(telescope, parked, night, by_plan, new_outcomes, night.size)
+    nearest_wins_ties(telescope, parked, night, by_plan, comparison.by_new, night.size)
   }
 
   Planned {
-    old_breaks: find_breaks(parked, night, comparisons.map(both => both.by_old)),
-    new_breaks: find_breaks(parked, night, new_outcomes),
+    old_breaks: find_breaks(parked, night, comparison.by_old),
+    new_breaks: find_breaks(parked, night, comparison.by_new),
     plan_breaks: find_breaks(parked, night, by_plan),
     by_plan,
   }

@@ -1,26 +1,28 @@
 // Lays out a night's comparison for the operator: each observation, and then the totals.
 import unicode
 import ./attempts { Attempt }
-import ./nights { Comparison }
+import ./comparisons { Comparison }
 import ./plans { Planned }
-import ./totals { Summary, Totals, add_up_plan, summarize }
+import ./totals { Summary, Totals, add_up, summarize }
 import ./tracks { Seconds }
 
 // Sequence breaks are only shown along with a plan.
-pub fn report(night: [Comparison], planned: Planned? = none) -> Text {
-  "{observations_table(night, planned)}\n{summary(night, planned)}"
+pub fn report(comparison: Comparison, planned: Planned? = none) -> Text {
+  "{observations_table(comparison, planned)}\n{summary(comparison, planned)}"
 }
 
-fn observations_table(night: [Comparison], planned: Planned?) -> Text {
+fn observations_table(comparison: Comparison, planned: Planned?) -> Text {
   var rows: List<List<Text>> = [
     ["#", "Target", "Exposure", "Rule", "Mount", "Rotator", "Turning", "Tracking"],
   ]
-  for i, comparison in night {
-    heading: List<Text> = ["{i + 1}", comparison.target, seconds(comparison.exposure)]
+  for i, request in comparison.requests {
+    heading: List<Text> = ["{i + 1}", request.target, seconds(request.exposure)]
     indent = List<Text>.filled(heading.size, "")
-    remark = if comparison.is_interruption_avoided() { " (interruption avoided)" } else { "" }
-    rows.push(heading + cells("old", comparison.by_old, "", planned?.old_breaks[i] else false))
-    rows.push(indent + cells("new", comparison.by_new, remark, planned?.new_breaks[i] else false))
+    remark = if comparison.is_interruption_avoided(i) { " (interruption avoided)" } else { "" }
+    rows.push(heading + cells("old", comparison.by_old[i], "", planned?.old_breaks[i] else false))
+    rows.push(
+      indent + cells("new", comparison.by_new[i], remark, planned?.new_breaks[i] else false)
+    )
     if planned is some(plan) {
       rows.push(indent + cells("plan", plan.by_plan[i], remark, plan.plan_breaks[i]))
     }
@@ -41,8 +43,8 @@ fn cells(rule: Str, attempt: Attempt?, remark: Str, is_break: Bool) -> List<Text
   [rule, "{number(start.mount)}°", "{number(start.rotator)}°", seconds(turning), outcome]
 }
 
-fn summary(night: [Comparison], planned: Planned?) -> Text {
-  Summary { by_old, by_new, avoided, extra_turning } = summarize(night)
+fn summary(comparison: Comparison, planned: Planned?) -> Text {
+  Summary { by_old, by_new, avoided, extra_turning } = summarize(comparison)
   var rows: List<List<Text>> = [
     [""],
     ["Finished"],
@@ -55,7 +57,7 @@ fn summary(night: [Comparison], planned: Planned?) -> Text {
   add_column(edit rows, "New rule", by_new)
   var figures = "Interruptions avoided: {avoided}\nExtra turning time: {seconds(extra_turning)}\n"
   if planned is some(plan) {
-    by_plan = add_up_plan(night, plan.by_plan)
+    by_plan = add_up(comparison.requests, plan.by_plan)
     add_column(edit rows, "Plan", by_plan)
     rows.push([
       "Sequence breaks",

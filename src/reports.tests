@@ -1,5 +1,5 @@
+import ./comparisons { compare }
 import ./helpers { narrow_rotator, observation_of, telescope }
-import ./nights { compare }
 import ./telescopes { Observation, Pose }
 
 const parked = Pose { mount: 240, rotator: 0 }

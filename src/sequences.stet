@@ -1,17 +1,11 @@
 // Sequence breaks, which are long turns between two frames of one target. Every rule is judged by
 // this.
 import ./attempts { Attempt }
+import ./nights { standing_after }
 import ./telescopes { Observation, Pose }
 
 // Where a rule has left the telescope, and the last target that it observed.
 pub data Standing { pose: Pose, target: Text? = none }
-
-// A rule stands where its latest attempt ended, or is still parked if it has made none.
-pub spec fn standing_after(parked: Pose, night: [Observation], done: [Attempt?]) -> Standing {
-  latest = done.last() else return Standing { pose: parked }
-  made = latest else return standing_after(parked, night, done[..done.size - 1])
-  Standing { pose: made.end, target: night.get(done.size - 1)?.target }
-}
 
 // Whether turning from here to this start of a target breaks a sequence.
 pub spec fn Standing.is_broken_by(self, target: Text, start: Pose) -> Bool {

@@ -1,6 +1,6 @@
 // Adds up a night's comparison: each rule's totals, and the figures that compare them.
 import ./attempts { Attempt }
-import ./nights { Comparison }
+import ./comparisons { Comparison, Request, fits_requests }
 import ./tracks { Seconds }
 
 // One rule's night. `lost` is the exposure time that was asked for and not tracked.
@@ -14,68 +14,69 @@ pub data Totals {
 
 pub data Summary { by_old: Totals, by_new: Totals, avoided: Int, extra_turning: Seconds }
 
-type Rule = older | newer
-
-spec fn outcome(comparison: Comparison, rule: Rule) -> Attempt? {
-  if rule == :older { comparison.by_old } else { comparison.by_new }
+spec fn finishes(request: Request, outcome: Attempt?) -> Bool {
+  outcome is some(made) and made.tracked == request.exposure
 }
 
-spec fn finishes(comparison: Comparison, rule: Rule) -> Bool {
-  outcome(comparison, rule) is some(made) and made.tracked == comparison.exposure
+spec fn is_cut_short(request: Request, outcome: Attempt?) -> Bool {
+  outcome is some(made) and made.tracked < request.exposure
 }
 
-spec fn is_cut_short(comparison: Comparison, rule: Rule) -> Bool {
-  outcome(comparison, rule) is some(made) and made.tracked < comparison.exposure
-}
-
-spec fn Totals.adds_up(self, night: [Comparison], rule: Rule) -> Bool {
-  @finished == night.count(each => finishes(each, rule))
-    and @interrupted == night.count(each => is_cut_short(each, rule))
-    and @out_of_reach == night.count(each => outcome(each, rule) is none)
+// Whether these are the totals of a night's first `count` observations.
+spec fn Totals.adds_up_until(self, requests: [Request], outcomes: [Attempt?], count: Int) -> Bool {
+  indexes = range_list(0, count)
+  count <= min(requests.size, outcomes.size)
+    and @finished == indexes.count(i => finishes(requests[i], outcomes[i]))
+    and @interrupted == indexes.count(i => is_cut_short(requests[i], outcomes[i]))
+    and @out_of_reach == indexes.count(i => outcomes[i] is none)
     and @lost.units
-      == night.sum(each => each.exposure.units - (outcome(each, rule)?.tracked.units else 0))
-    and @turning.units == night.sum(each => outcome(each, rule)?.turning.units else 0)
+      == indexes.sum(i => requests[i].exposure.units - (outcomes[i]?.tracked.units else 0))
+    and @turning.units == indexes.sum(i => outcomes[i]?.turning.units else 0)
 }
 
-pub fn summarize(night: [Comparison]) -> Summary {
-  claim result.by_old.adds_up(night, :older) and result.by_new.adds_up(night, :newer)
-  claim result.avoided == night.count(each => is_cut_short(each, :older) and finishes(each, :newer))
-  claim result.extra_turning == result.by_new.turning - result.by_old.turning
+spec fn Totals.adds_up(self, requests: [Request], outcomes: [Attempt?]) -> Bool {
+  outcomes.size == requests.size and @adds_up_until(requests, outcomes, requests.size)
+}
+
+pub fn summarize(comparison: Comparison) -> Summary {
+  spec requests = comparison.requests
+  spec older = result.by_old
+  spec newer = result.by_new
+  claim older.adds_up(requests, comparison.by_old) and newer.adds_up(requests, comparison.by_new)
+  claim result.avoided == range_list(0, requests.size).count(i => {
+    is_cut_short(requests[i], comparison.by_old[i]) and finishes(requests[i], comparison.by_new[i])
+  })
+
+  claim result.extra_turning == newer.turning - older.turning
 
   // The figures can't flatter the new rule: each interruption avoided is one more exposure
   // finished, both rules skip as many targets, and every observation is counted once.
-  spec older = result.by_old
-  spec newer = result.by_new
   claim result.avoided == newer.finished - older.finished
   claim result.avoided == older.interrupted - newer.interrupted
   claim older.out_of_reach == newer.out_of_reach and 0 <= newer.lost <= older.lost
-  claim newer.finished + newer.interrupted + newer.out_of_reach == night.size
+  claim newer.finished + newer.interrupted + newer.out_of_reach == requests.size
 
-  var by_old = Totals {}, by_new = Totals {}
-  for comparison in night {
-    by_old.add(comparison.exposure, comparison.by_old)
-    by_new.add(comparison.exposure, comparison.by_new)
+  by_old = add_up(comparison.requests, comparison.by_old)
+  by_new = add_up(comparison.requests, comparison.by_new)
+  var avoided = 0
+  for i in 0..comparison.requests.size {
+    if comparison.is_interruption_avoided(i) { avoided += 1 }
   }
 
-  Summary {
-    by_old,
-    by_new,
-    avoided: night.count(comparison => comparison.is_interruption_avoided()),
-    extra_turning: by_new.turning - by_old.turning,
-  }
+  Summary { by_old, by_new, avoided, extra_turning: by_new.turning - by_old.turning }
 }
 
-pub fn add_up_plan(night: [Comparison], by_plan: [Attempt?]) -> Totals {
-  require by_plan.size == night.size
-  claim result.finished == by_plan.count(each => each is some(made) and made.stop is none)
-  claim result.interrupted == by_plan.count(each => each?.stop is not none)
-  claim result.out_of_reach == by_plan.count(each => each is none)
-  claim result.lost.units
-    == night.sum(each => each.exposure.units) - by_plan.sum(each => each?.tracked.units else 0)
-  claim result.turning.units == by_plan.sum(each => each?.turning.units else 0)
+pub fn add_up(requests: [Request], outcomes: [Attempt?]) -> Totals {
+  require outcomes.size == requests.size
+  claim if fits_requests(outcomes, requests) { result.adds_up(requests, outcomes) }
 
   var totals = Totals {}
-  for i, comparison in night { totals.add(comparison.exposure, by_plan[i]) }
+  for i, request in requests {
+    invariant if fits_requests(outcomes, requests) { totals.adds_up_until(requests, outcomes, i) }
+
+    totals.add(request.exposure, outcomes[i])
+  }
+
   totals
 }
 

@@ -283,37 +283,6 @@ proof fn is_least(
   }
 }
 
-// Whether each start is the nearest that lasts as long, as the new rule's are.
-spec fn takes_nearest(
-  telescope: Telescope,
-  parked: Pose,
-  night: [Observation],
-  outcomes: [Attempt?],
-) -> Bool {
-  outcomes.size == night.size and every i in 0..night.size {
-    if outcomes[i] is some(made) {
-      is_nearest(telescope, night[i], standing_after(parked, night, outcomes[..i]).pose, made)
-    }
-  }
-}
-
-proof fn new_rule_is_nearest(
-  telescope: Telescope,
-  parked: Pose,
-  night: [Observation],
-  comparisons: [Comparison],
-  by_new: [Attempt?],
-) {
-  require are_compared(telescope, parked, night, comparisons)
-  require by_new == comparisons.map(both => both.by_new)
-  claim tracks_longest(telescope, parked, night, by_new)
-  claim takes_nearest(telescope, parked, night, by_new)
-
-  prove every i in 0..night.size {
-    standing_after(parked, night, by_new[..i]).pose == poses_after(parked, comparisons[..i]).by_new
-  }
-}
-
 // Only a night with the same starts can win a tie against one that always takes the nearest.
 proof fn nearest_wins_ties(
   telescope: Telescope,

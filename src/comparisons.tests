@@ -1,22 +1,26 @@
-import ./axes { Speed }
+import ./angles { Angle }
+import ./axes { Axis, Speed }
 import ./helpers { observation_of, telescope }
 import ./inputs
 import ./model as exact
+import ./old_rule { OldRule, WrongAnswer }
+import ./tracks { Track }
 
 const parked = Pose { mount: 240, rotator: 0 }
 
 test "each rule carries on from where it left the telescope" {
   night = [observation_of([250, 280], [0, 0]), observation_of([180, 190], [0, 0])]
-  [first, second] = compare(telescope, parked, night) else panic("there are two")
-  expect first.is_interruption_avoided() and not second.is_interruption_avoided()
-  expect second.by_old?.start.mount == 180
-  expect second.by_new?.start.mount == -180
-  expect second.by_new?.turning == 50
+  comparison = compare(telescope, parked, night)
+  expect comparison.requests.size == 2
+  expect comparison.is_interruption_avoided(0) and not comparison.is_interruption_avoided(1)
+  expect comparison.by_old[1]?.start.mount == 180
+  expect comparison.by_new[1]?.start.mount == -180
+  expect comparison.by_new[1]?.turning == 50
 }
 
 test "an interruption that both rules meet isn't counted as avoided" {
   night = [observation_of([0, 170, 340], [0, 0, 0])]
-  expect not compare(telescope, parked, night)[0].is_interruption_avoided()
+  expect not compare(telescope, parked, night).is_interruption_avoided(0)
 }
 
 test "an impossible answer from the C function is refused" {
@@ -123,13 +127,13 @@ test "a night agrees with a model" (drawn: Model, targets: List<ModelTarget>) {
   }
 
   real = Telescope { mount: model.mount.real(), rotator: model.rotator.real() }
-  comparisons = compare(real, pose_of((0, 0)), targets.map(target => target.real()))
+  comparison = compare(real, pose_of((0, 0)), targets.map(target => target.real()))
   var old_pose = (0, 0), new_pose = (0, 0)
   for i, target in targets {
     nearest = model.ways(target, old_pose).first()
     longest = model.ways(target, new_pose).min_by(way => (not way.is_finished, -way.seconds))
-    model.expect_same(comparisons[i].by_old, nearest, edit old_pose)
-    model.expect_same(comparisons[i].by_new, longest, edit new_pose)
+    model.expect_same(comparison.by_old[i], nearest, edit old_pose)
+    model.expect_same(comparison.by_new[i], longest, edit new_pose)
   }
 }
 
@@ -150,6 +154,8 @@ fn as_way(outcome: Attempt?) -> exact.Way? {
 // The report doesn't show where an exposure ends, so it can hide a rounding error there.
 test "with odd angles and times, each attempt ends just where a model's does" (night: exact.Night) {
   (real, start) = inputs.read_telescope(night.telescope_file())
-  comparisons = compare(real, start, inputs.read_night(night.list_file()))
-  expect comparisons.map(both => (as_way(both.by_old), as_way(both.by_new))) == night.choices()
+  comparison = compare(real, start, inputs.read_night(night.list_file()))
+  choices = night.choices()
+  expect comparison.by_old.map(as_way) == choices.map(both => both.0)
+  expect comparison.by_new.map(as_way) == choices.map(both => both.1)
 }

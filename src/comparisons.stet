@@ -1,0 +1,76 @@
+// Runs a night's list under each rule, and keeps what came of it side by side.
+import ./attempts { Attempt }
+import ./new_rule
+import ./nights { is_fair_night, takes_nearest, tracks_longest }
+import ./old_rule { are_answers_possible, takes_old_answers }
+import ./telescopes { Observation, Pose, Telescope }
+import ./tracks { Elapsed }
+
+// An observation without its tracks, which are large and which the report doesn't need.
+pub data Request { target: Text, exposure: Elapsed }
+
+// Each rule has an outcome for each request.
+pub type Comparison {
+  pub readonly requests: List<Request>,
+  pub readonly by_old: List<Attempt?>,
+  pub readonly by_new: List<Attempt?>,
+}
+  claim fits_requests(@by_old, @requests) and fits_requests(@by_new, @requests)
+
+  // The new rule never skips a target that the old one reaches, or tracks it for less time.
+  claim every i in 0..@requests.size {
+    if @by_old[i] is some(older) { @by_new[i] is some(newer) and newer.tracked >= older.tracked }
+  }
+
+  // Nor does the old rule skip one that the new one reaches.
+  claim every i in 0..@requests.size {
+    if @by_old[i] is none { @by_new[i] is none }
+  }
+
+// Each attempt lasts for no more than its exposure, and has a stop just when it lasts for less.
+pub spec fn fits_requests(outcomes: [Attempt?], requests: [Request]) -> Bool {
+  outcomes.size == requests.size and every i, request in requests {
+    if outcomes[i] is some(made) {
+      made.tracked <= request.exposure and (made.stop is none) == (made.tracked == request.exposure)
+    }
+  }
+}
+
+// Whether the old choice for an observation runs into a limit, and the new one finishes.
+pub fn Comparison.is_interruption_avoided(self, index: Size) -> Bool {
+  @by_old[index] is some(older)
+    and older.stop is not none
+    and @by_new[index] is some(newer)
+    and newer.stop is none
+}
+
+// All that has to be true of the old rule's and the new rule's results for this night.
+pub spec fn are_compared(
+  telescope: Telescope,
+  parked: Pose,
+  night: [Observation],
+  comparison: Comparison,
+) -> Bool {
+  comparison.requests.size == night.size
+    and (every i, request in comparison.requests {
+      request.target == night[i].target and request.exposure == night[i].exposure()
+    })
+    and is_fair_night(telescope, parked, night, comparison.by_old)
+    and tracks_longest(telescope, parked, night, comparison.by_new)
+    and takes_nearest(telescope, parked, night, comparison.by_new)
+}
+
+pub fn compare(telescope: Telescope, parked: Pose, night: [Observation]) -> Comparison {
+  require telescope.allows(parked)
+  claim if succeeds { are_compared(telescope, parked, night, result) }
+  claim if succeeds { takes_old_answers(telescope, parked, night, result.by_old) }
+
+  // Nothing but an impossible answer from the C function stops the comparison.
+  claim succeeds == are_answers_possible()
+
+  Comparison {
+    requests: night.map(each => Request { target: each.target, exposure: each.exposure() }),
+    by_old: old_rule.follow(telescope, parked, night),
+    by_new: new_rule.follow(telescope, parked, night),
+  }
+}
