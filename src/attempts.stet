@@ -1,5 +1,6 @@
-// What comes of starting an observation from a given pose. Every rule is judged by this.
+// What comes of starting an observation with a given pose. Every rule is judged by this.
 import ./axes { is_on_track }
+import ./sequences { Standing, is_long_turn }
 import ./telescopes { Observation, Pose, Telescope }
 import ./tracks { Elapsed, Seconds }
 
@@ -16,6 +17,7 @@ pub table Stop  | reason: Str {
 pub data Attempt {
   start: Pose,
   turning: Seconds,  // the time to get to `start`
+  is_break: Bool,    // whether that turn breaks a sequence
   tracked: Elapsed,
   stop: Stop?,
   end: Pose,
@@ -69,15 +71,21 @@ pub spec fn Attempt.is_accurate(
   self,
   telescope: Telescope,
   observation: Observation,
-  from: Pose,
+  from: Standing,
 ) -> Bool {
-  @has_true_turning(telescope, from)
+  @has_true_turning(telescope, from.pose)
+    and @is_break == from.is_broken_by(observation.target, @start)
     and @has_true_tracking(telescope, observation)
     and @has_true_stop(telescope, observation)
     and @has_true_end(telescope, observation)
 }
 
-pub fn attempt(telescope: Telescope, observation: Observation, from: Pose, start: Pose) -> Attempt {
+pub fn attempt(
+  telescope: Telescope,
+  observation: Observation,
+  from: Standing,
+  start: Pose,
+) -> Attempt {
   require telescope.allows(start)
   claim never panics
   claim result.start == start and telescope.allows(result.end)
@@ -89,7 +97,8 @@ pub fn attempt(telescope: Telescope, observation: Observation, from: Pose, start
   tracked = telescope.tracking_time(observation, start)
   Attempt {
     start,
-    turning: telescope.turning_time(from, start),
+    turning: telescope.turning_time(from.pose, start),
+    is_break: from.target == observation.target and is_long_turn(from.pose, start),
     tracked,
     stop: if tracked < observation.exposure() {
       stop_at(telescope, observation, start, tracked)

@@ -4,13 +4,15 @@ import ./helpers { observation_of, telescope }
 // Starts from a parked telescope, at the first directions as they're written.
 fn attempt_along(mount: [Angle], rotator: [Angle]) -> Attempt {
   start = Pose { mount: mount[0], rotator: rotator[0] }
-  attempt(telescope, observation_of(mount, rotator), Pose { mount: 0, rotator: 0 }, start)
+  from = Standing { pose: Pose { mount: 0, rotator: 0 } }
+  attempt(telescope, observation_of(mount, rotator), from, start)
 }
 
 test "a finished exposure leaves both axes at the ends of their tracks" {
   expect attempt_along([-10, 10], [40, 350]) == Attempt {
     start: Pose { mount: -10, rotator: 40 },
     turning: 10,
+    is_break: false,
     tracked: 100,
     stop: none,
     end: Pose { mount: 10, rotator: -10 },
@@ -21,6 +23,7 @@ test "when one axis reaches its limit, the other stops too" {
   expect attempt_along([260, 300], [40, 80]) == Attempt {
     start: Pose { mount: 260, rotator: 40 },
     turning: 130,
+    is_break: false,
     tracked: 25,
     stop: :mount_limit,
     end: Pose { mount: 270, rotator: 50 },
@@ -41,7 +44,7 @@ fn attempt_near_limit(room: Angle, steps: [(Angle, Angle)]) -> Attempt {
     observation = observation.extended(observation.exposure() + 1, pose.mount, pose.rotator)
   }
 
-  attempt(telescope, observation, start, start)
+  attempt(telescope, observation, Standing { pose: start }, start)
 }
 
 test "a limit is named only if it ends tracking at least a millisecond before speed does" {

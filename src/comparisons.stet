@@ -3,6 +3,7 @@ import ./attempts { Attempt }
 import ./new_rule
 import ./nights { is_fair_night, takes_nearest, tracks_longest }
 import ./old_rule { are_answers_possible, takes_old_answers }
+import ./plans { agree_until, cost_of, nearest_wins_ties }
 import ./telescopes { Observation, Pose, Telescope }
 import ./tracks { Elapsed }
 
@@ -14,8 +15,10 @@ pub type Comparison {
   pub readonly requests: List<Request>,
   pub readonly by_old: List<Attempt?>,
   pub readonly by_new: List<Attempt?>,
+  pub readonly by_plan: List<Attempt?>? = none,  // none unless a plan was asked for
 }
   claim fits_requests(@by_old, @requests) and fits_requests(@by_new, @requests)
+  claim if @by_plan is some(by_plan) { fits_requests(by_plan, @requests) }
 
   // The new rule never skips a target that the old one reaches, or tracks it for less time.
   claim every i in 0..@requests.size {
@@ -25,6 +28,17 @@ pub type Comparison {
   // Nor does the old rule skip one that the new one reaches.
   claim every i in 0..@requests.size {
     if @by_old[i] is none { @by_new[i] is none }
+  }
+
+  // The plan tracks each target for just as long as the new rule, and its night is never worse.
+  claim if @by_plan is some(by_plan) {
+    cost_of(by_plan) <= cost_of(@by_new)
+      and every i in 0..@requests.size { by_plan[i]?.tracked == @by_new[i]?.tracked }
+  }
+
+  // It never goes the long way round for nothing.
+  claim if @by_plan is some(by_plan) and cost_of(by_plan) == cost_of(@by_new) {
+    agree_until(by_plan, @by_new, @requests.size)
   }
 
 // Each attempt lasts for no more than its exposure, and has a stop just when it lasts for less.
@@ -44,8 +58,8 @@ pub fn Comparison.is_interruption_avoided(self, index: Size) -> Bool {
     and newer.stop is none
 }
 
-// All that has to be true of the old rule's and the new rule's results for this night.
-pub spec fn are_compared(
+// All that has to be true of each rule's outcomes for this night.
+spec fn are_compared(
   telescope: Telescope,
   parked: Pose,
   night: [Observation],
@@ -58,19 +72,32 @@ pub spec fn are_compared(
     and is_fair_night(telescope, parked, night, comparison.by_old)
     and tracks_longest(telescope, parked, night, comparison.by_new)
     and takes_nearest(telescope, parked, night, comparison.by_new)
+    and if comparison.by_plan is some(by_plan) { tracks_longest(telescope, parked, night, by_plan) }
 }
 
-pub fn compare(telescope: Telescope, parked: Pose, night: [Observation]) -> Comparison {
+pub fn compare(
+  telescope: Telescope,
+  parked: Pose,
+  night: [Observation],
+  has_plan: Bool = false,
+) -> Comparison {
   require telescope.allows(parked)
   claim if succeeds { are_compared(telescope, parked, night, result) }
   claim if succeeds { takes_old_answers(telescope, parked, night, result.by_old) }
+  claim if succeeds { (result.by_plan is not none) == has_plan }
 
   // Nothing but an impossible answer from the C function stops the comparison.
   claim succeeds == are_answers_possible()
 
-  Comparison {
-    requests: night.map(each => Request { target: each.target, exposure: each.exposure() }),
-    by_old: old_rule.follow(telescope, parked, night),
-    by_new: new_rule.follow(telescope, parked, night),
+  requests = night.map(each => Request { target: each.target, exposure: each.exposure() })
+  by_old = old_rule.follow(telescope, parked, night)
+  by_new = new_rule.follow(telescope, parked, night)
+  if not has_plan { return Comparison { requests, by_old, by_new } }
+
+  by_plan = plans.plan(telescope, parked, night)
+  prove if cost_of(by_new) == cost_of(by_plan) { agree_until(by_plan, by_new, night.size) } by {
+    nearest_wins_ties(telescope, parked, night, by_plan, by_new, night.size)
   }
+
+  Comparison { requests, by_old, by_new, by_plan }
 }

@@ -6,7 +6,6 @@ import io
 import system
 import ./comparisons
 import ./inputs
-import ./plans
 import ./reports
 import ./schedules
 
@@ -55,28 +54,22 @@ fn run(options: Options) {
 
   list = read_text(options.night)
   night = inputs.read_night(list) catch e { fail bad_input(options.night, "{e}") }
-  comparison = comparisons.compare(telescope, parked, night) catch e {
+  comparison = comparisons.compare(telescope, parked, night, options.plan) catch e {
     fail Failure {
       cause: :old_rule,
       message: "the C function's answer for {e.target} is impossible",
     }
   }
 
-  planned = if options.plan {
-    plans.compare_plan(telescope, parked, night, comparison)
-  } else {
-    none
-  }
-
   // This is kept apart from the report, so that the tracks are freed before that's laid out.
   choices = if options.csv {
-    outcomes = planned?.by_plan else comparison.by_new
+    outcomes = comparison.by_plan else comparison.by_new
     schedules.schedule(telescope, night, outcomes)
   } else {
     none
   }
 
-  output = choices else reports.report(comparison, planned)
+  output = choices else reports.report(comparison)
   io.with_stdout(print => print(output)) catch e {
     fail Failure { cause: :output, message: "the report is incomplete: {e}" }
   }

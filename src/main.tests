@@ -76,6 +76,6 @@ test "damaged input is refused or reported on" (is_night: Bool, position: u16, n
   night = inputs.read_night(list) catch _ { return }
   comparison = comparisons.compare(described, parked, night)
   expect reports.report(comparison).contains("Extra turning time")
-  planned = plans.compare_plan(described, parked, night, comparison)
-  expect reports.report(comparison, planned).contains("Turning saved by the plan")
+  planned = comparisons.compare(described, parked, night, has_plan: true)
+  expect reports.report(planned).contains("Turning saved by the plan")
 }

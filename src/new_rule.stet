@@ -1,6 +1,9 @@
 // The new rule, which chooses a start for both axes by looking at the whole exposure.
 import ./attempts { Attempt, attempt }
-import ./nights { is_best, is_fair, is_nearest, standing_after, takes_nearest, tracks_longest }
+import ./nights {
+  carry_on, is_best, is_fair, is_nearest, standing_after, takes_nearest, tracks_longest,
+}
+import ./sequences { Standing }
 import ./telescopes { Observation, Pose, Telescope }
 
 // Returns what comes of each observation under the new rule.
@@ -8,22 +11,22 @@ pub fn follow(telescope: Telescope, parked: Pose, night: [Observation]) -> List<
   claim tracks_longest(telescope, parked, night, result)
   claim takes_nearest(telescope, parked, night, result)
 
-  var outcomes = List<Attempt?>(), pose = parked
+  var outcomes = List<Attempt?>(), standing = Standing { pose: parked }
   for observation in night {
-    invariant pose == standing_after(parked, night, outcomes).pose
+    invariant standing == standing_after(parked, night, outcomes)
 
-    outcome = observe(telescope, observation, pose)
-    if outcome is some(made) { pose = made.end }
+    outcome = observe(telescope, observation, standing)
+    standing = carry_on(standing, observation, outcome)
     outcomes.push(outcome)
   }
 
   outcomes
 }
 
-fn observe(telescope: Telescope, observation: Observation, from: Pose) -> Attempt? {
-  claim result?.start == telescope.choose(observation, from)
+fn observe(telescope: Telescope, observation: Observation, from: Standing) -> Attempt? {
+  claim result?.start == telescope.choose(observation, from.pose)
   claim is_fair(telescope, observation, from, result) and is_best(telescope, observation, result)
-  claim if result is some(made) { is_nearest(telescope, observation, from, made) }
+  claim if result is some(made) { is_nearest(telescope, observation, from.pose, made) }
 
-  attempt(telescope, observation, from, try telescope.choose(observation, from))
+  attempt(telescope, observation, from, try telescope.choose(observation, from.pose))
 }

@@ -13,6 +13,12 @@ pub spec fn standing_after(parked: Pose, night: [Observation], done: [Attempt?])
   Standing { pose: made.end, target: night.get(done.size - 1)?.target }
 }
 
+// Returns where a rule stands after an observation. One that's out of reach is passed over.
+pub fn carry_on(from: Standing, observation: Observation, outcome: Attempt?) -> Standing {
+  made = outcome else return from
+  Standing { pose: made.end, target: observation.target }
+}
+
 // What the operator relies on: the start faces the target, it's safe for the time that's given, and
 // no other start is safe for longer, or finishes when this one doesn't.
 pub spec fn is_best(telescope: Telescope, observation: Observation, outcome: Attempt?) -> Bool {
@@ -53,7 +59,7 @@ pub spec fn is_nearest(
 pub spec fn is_fair(
   telescope: Telescope,
   observation: Observation,
-  from: Pose,
+  from: Standing,
   outcome: Attempt?,
 ) -> Bool {
   made = outcome else return every other: Pose { not telescope.can_start_at(observation, other) }
@@ -67,7 +73,7 @@ pub spec fn is_fair_night(
   outcomes: [Attempt?],
 ) -> Bool {
   outcomes.size == night.size and every i in 0..night.size {
-    is_fair(telescope, night[i], standing_after(parked, night, outcomes[..i]).pose, outcomes[i])
+    is_fair(telescope, night[i], standing_after(parked, night, outcomes[..i]), outcomes[i])
   }
 }
 
@@ -80,7 +86,7 @@ pub spec fn tracks_longest(
   outcomes: [Attempt?],
 ) -> Bool {
   outcomes.size == night.size and every i in 0..night.size {
-    is_fair(telescope, night[i], standing_after(parked, night, outcomes[..i]).pose, outcomes[i])
+    is_fair(telescope, night[i], standing_after(parked, night, outcomes[..i]), outcomes[i])
       and is_best(telescope, night[i], outcomes[i])
   }
 }

@@ -2,7 +2,8 @@
 import ./angles { Angle, is_same_direction }
 import ./attempts { Attempt, attempt }
 import ./axes { Axis }
-import ./nights { is_fair, is_fair_night, standing_after }
+import ./nights { carry_on, is_fair, is_fair_night, standing_after }
+import ./sequences { Standing }
 import ./telescopes { Observation, Pose, Telescope }
 import ./tracks { Track }
 
@@ -73,28 +74,28 @@ pub fn follow(telescope: Telescope, parked: Pose, night: [Observation]) -> List<
   claim if succeeds { takes_old_answers(telescope, parked, night, result) }
   claim succeeds == are_answers_possible()
 
-  var outcomes = List<Attempt?>(), pose = parked
+  var outcomes = List<Attempt?>(), standing = Standing { pose: parked }
   for observation in night {
-    invariant pose == standing_after(parked, night, outcomes).pose
+    invariant standing == standing_after(parked, night, outcomes)
 
-    outcome = observe(telescope, observation, pose)
-    if outcome is some(made) { pose = made.end }
+    outcome = observe(telescope, observation, standing)
+    standing = carry_on(standing, observation, outcome)
     outcomes.push(outcome)
   }
 
   outcomes
 }
 
-fn observe(telescope: Telescope, observation: Observation, from: Pose) -> Attempt? {
-  proved require telescope.allows(from)
+fn observe(telescope: Telescope, observation: Observation, from: Standing) -> Attempt? {
+  proved require telescope.allows(from.pose)
   claim if succeeds { is_fair(telescope, observation, from, result) }
-  claim if succeeds { is_from_old_rule(telescope, observation, from, result) }
+  claim if succeeds { is_from_old_rule(telescope, observation, from.pose, result) }
   claim succeeds == are_answers_possible()
 
   Observation { target, mount, rotator } = observation
   start = Pose {
-    mount: try old_start(telescope.mount, mount, from.mount, target),
-    rotator: try old_start(telescope.rotator, rotator, from.rotator, target),
+    mount: try old_start(telescope.mount, mount, from.pose.mount, target),
+    rotator: try old_start(telescope.rotator, rotator, from.pose.rotator, target),
   }
 
   attempt(telescope, observation, from, start)

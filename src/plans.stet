@@ -5,9 +5,8 @@ part proofs/plans
 import ./angles { Angle, Degrees }
 import ./attempts { Attempt, attempt }
 import ./axes { is_preferred }
-import ./comparisons { Comparison, are_compared }
-import ./nights { is_best, is_fair, standing_after, takes_nearest, tracks_longest }
-import ./sequences { Standing, are_breaks_of, find_breaks, has_break, is_long_turn }
+import ./nights { carry_on, is_best, is_fair, standing_after, takes_nearest, tracks_longest }
+import ./sequences { Standing, is_long_turn }
 import ./telescopes { Observation, Pose, Telescope }
 import ./tracks { Seconds }
 
@@ -88,32 +87,24 @@ fn Outlook.observe(
   later: ProofOnly<Outlook>,
 ) -> Attempt? {
   proved require @precedes(later, telescope, observation, index) and later.index > index
-  claim is_fair(telescope, observation, from.pose, result)
-    and is_best(telescope, observation, result)
+  claim is_fair(telescope, observation, from, result) and is_best(telescope, observation, result)
   claim if result is some(made) { @is_best_start(telescope, from, made.start) }
 
   if @index != index { return none }
   chosen = @best(telescope, from) else panic("an observation that's within reach has a choice")
-  attempt(telescope, observation, from.pose, chosen.start)
+  attempt(telescope, observation, from, chosen.start)
 }
 
 // The sequence breaks in a night's first observations, and then their milliseconds of turning.
-spec fn cost_until(
-  parked: Pose,
-  night: [Observation],
-  outcomes: [Attempt?],
-  count: Int,
-) -> (Int, Int) {
+spec fn cost_until(outcomes: [Attempt?], count: Int) -> (Int, Int) {
   (
-    range_list(0, count).count(i => has_break(parked, night, outcomes, i)),
+    range_list(0, count).count(i => outcomes.get(i) is some(some(made)) and made.is_break),
     range_list(0, count)
       .sum(i => if outcomes.get(i) is some(some(made)) { made.turning.units } else { 0 }),
   )
 }
 
-spec fn cost_of(parked: Pose, night: [Observation], outcomes: [Attempt?]) -> (Int, Int) {
-  cost_until(parked, night, outcomes, outcomes.size)
-}
+pub spec fn cost_of(outcomes: [Attempt?]) -> (Int, Int) { cost_until(outcomes, outcomes.size) }
 
 // Whether `start` is nearer to `from` than `other` is, or as near and no higher. The rotator only
 // counts if the mount's starts are the same.
@@ -126,12 +117,12 @@ spec fn start_at(outcomes: [Attempt?], i: Int) -> Pose? {
   if outcomes.get(i) is some(some(made)) { made.start } else { none }
 }
 
-spec fn agree_until(outcomes: [Attempt?], other: [Attempt?], count: Int) -> Bool {
+pub spec fn agree_until(outcomes: [Attempt?], other: [Attempt?], count: Int) -> Bool {
   every i in 0..count { start_at(outcomes, i) == start_at(other, i) }
 }
 
 // Whether `outcomes` has the start that settles a tie, where the two nights first differ.
-spec fn wins_tie(
+pub spec fn wins_tie(
   parked: Pose,
   night: [Observation],
   outcomes: [Attempt?],
@@ -152,15 +143,12 @@ pub fn plan(telescope: Telescope, parked: Pose, night: [Observation]) -> List<At
 
   // No night that tracks as long has fewer sequence breaks, or as few and less turning.
   claim every other: List<Attempt?> {
-    if tracks_longest(telescope, parked, night, other) {
-      cost_of(parked, night, result) <= cost_of(parked, night, other)
-    }
+    if tracks_longest(telescope, parked, night, other) { cost_of(result) <= cost_of(other) }
   }
 
   // If another night is as good, the plan wins the tie.
   claim every other: List<Attempt?> {
-    if tracks_longest(telescope, parked, night, other)
-        and cost_of(parked, night, other) == cost_of(parked, night, result) {
+    if tracks_longest(telescope, parked, night, other) and cost_of(other) == cost_of(result) {
       wins_tie(parked, night, result, other)
     }
   }
@@ -170,75 +158,23 @@ pub fn plan(telescope: Telescope, parked: Pose, night: [Observation]) -> List<At
   for i, observation in night {
     invariant outcomes.size == i and standing == standing_after(parked, night, outcomes)
     invariant every j in 0..i {
-      is_fair(telescope, night[j], standing_after(parked, night, outcomes[..j]).pose, outcomes[j])
+      is_fair(telescope, night[j], standing_after(parked, night, outcomes[..j]), outcomes[j])
         and is_best(telescope, night[j], outcomes[j])
     }
 
     outcome = outlooks[i].observe(telescope, observation, i, standing, proof_only(outlooks[i + 1]))
-    if outcome is some(made) {
-      standing = Standing { pose: made.end, target: observation.target }
-    }
-
+    standing = carry_on(standing, observation, outcome)
     outcomes.push(outcome)
   }
 
   prove every other: List<Attempt?> {
     if tracks_longest(telescope, parked, night, other) {
-      cost_of(parked, night, outcomes) <= cost_of(parked, night, other)
-        and if cost_of(parked, night, other) == cost_of(parked, night, outcomes) {
-          wins_tie(parked, night, outcomes, other)
-        }
+      cost_of(outcomes) <= cost_of(other)
+        and if cost_of(other) == cost_of(outcomes) { wins_tie(parked, night, outcomes, other) }
     }
   } by {
     is_least(telescope, parked, night, outlooks, outcomes, other)
   }
 
   outcomes
-}
-
-// What the plan adds to a night's comparison. Each list has an item for each observation.
-pub data Planned {
-  by_plan: List<Attempt?>,
-  old_breaks: List<Bool>,
-  new_breaks: List<Bool>,
-  plan_breaks: List<Bool>,
-}
-
-// Plans a night that the other two rules were compared on, and finds each rule's sequence breaks.
-pub fn compare_plan(
-  telescope: Telescope,
-  parked: Pose,
-  night: [Observation],
-  comparison: Comparison,
-) -> Planned {
-  proved require are_compared(telescope, parked, night, comparison)
-  spec by_new = comparison.by_new
-  claim tracks_longest(telescope, parked, night, result.by_plan)
-
-  // The plan tracks each target for just as long as the new rule, and its night is never worse.
-  claim every i in 0..night.size { result.by_plan[i]?.tracked == by_new[i]?.tracked }
-  claim cost_of(parked, night, result.by_plan) <= cost_of(parked, night, by_new)
-
-  // It never goes the long way round for nothing.
-  claim if cost_of(parked, night, by_new) == cost_of(parked, night, result.by_plan) {
-    agree_until(result.by_plan, by_new, night.size)
-  }
-
-  claim are_breaks_of(parked, night, comparison.by_old, result.old_breaks)
-  claim are_breaks_of(parked, night, by_new, result.new_breaks)
-  claim are_breaks_of(parked, night, result.by_plan, result.plan_breaks)
-
-  by_plan = plan(telescope, parked, night)
-  prove if cost_of(parked, night, comparison.by_new) == cost_of(parked, night, by_plan) {
-    agree_until(by_plan, comparison.by_new, night.size)
-  } by {
-    nearest_wins_ties(telescope, parked, night, by_plan, comparison.by_new, night.size)
-  }
-
-  Planned {
-    old_breaks: find_breaks(parked, night, comparison.by_old),
-    new_breaks: find_breaks(parked, night, comparison.by_new),
-    plan_breaks: find_breaks(parked, night, by_plan),
-    by_plan,
-  }
 }

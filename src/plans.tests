@@ -96,9 +96,10 @@ fn Trial.then(self, target: Str, made: Attempt) -> Trial {
 }
 
 fn Trial.continuations(self, on: Telescope, observation: Observation) -> List<Trial> {
+  from = Standing { pose: @pose, target: @target }
   attempts = on.mount.starts(observation.mount).flat_map(mount => {
     on.rotator.starts(observation.rotator)
-      .map(rotator => attempt(on, observation, @pose, Pose { mount, rotator }))
+      .map(rotator => attempt(on, observation, from, Pose { mount, rotator }))
   })
 
   longest = attempts.map(made => made.tracked).max()

@@ -1,6 +1,7 @@
 import ./angles { Angle }
 import ./attempts { attempt }
 import ./helpers { frame, telescope }
+import ./sequences { Standing }
 import ./telescopes { Pose }
 import ./tracks { Track }
 
@@ -17,7 +18,8 @@ fn seconds_for(samples: [(Elapsed, Angle, Angle)]) -> Int {
     observation = observation.extended(time, mount, rotator)
   }
 
-  tracking_seconds(telescope, observation, attempt(telescope, observation, start, start))
+  made = attempt(telescope, observation, Standing { pose: start }, start)
+  tracking_seconds(telescope, observation, made)
 }
 
 test "a finished exposure is rounded to the nearest second, with a half going up" {
@@ -56,11 +58,9 @@ const header = "number,target,mount,rotator,turning,tracking,outcome\n"
 // Returns the CSV for pointing at these targets in turn, each from 5° away.
 fn pointings(names: [Text]) -> Text {
   night = names.map(name => frame(name, [5], [0]))
-  outcomes = night.map(
-    observation => some(
-      attempt(telescope, observation, Pose { mount: 0, rotator: 0 }, Pose { mount: 5, rotator: 0 })
-    )
-  )
+  from = Standing { pose: Pose { mount: 0, rotator: 0 } }
+  start = Pose { mount: 5, rotator: 0 }
+  outcomes = night.map(observation => some(attempt(telescope, observation, from, start)))
   schedule(telescope, night, outcomes)
 }
 

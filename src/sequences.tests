@@ -1,19 +1,29 @@
 import ./angles { Angle }
 import ./attempts { attempt }
 import ./helpers { frame, telescope }
+import ./nights { carry_on }
+import ./telescopes { Observation }
 
 const parked = Pose { mount: -200, rotator: 0 }
 
 // Starts each observation at its first directions as they're written, or skips it if they're past
 // a limit.
 fn breaks_in(night: [Observation]) -> List<Bool> {
-  outcomes: List<Attempt?> = night.map(observation => {
+  var breaks = List<Bool>(), standing = Standing { pose: parked }
+  for observation in night {
     Observation { mount, rotator, .. } = observation
     start = Pose { mount: mount.first_direction, rotator: rotator.first_direction }
-    if telescope.allows(start) { attempt(telescope, observation, parked, start) } else { none }
-  })
+    outcome = if telescope.allows(start) {
+      attempt(telescope, observation, standing, start)
+    } else {
+      none
+    }
 
-  find_breaks(parked, night, outcomes)
+    breaks.push(outcome?.is_break else false)
+    standing = carry_on(standing, observation, outcome)
+  }
+
+  breaks
 }
 
 test "a turn of more than 180° on either axis, or on both, breaks a sequence" {

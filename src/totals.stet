@@ -10,9 +10,18 @@ pub data Totals {
   out_of_reach: Int = 0,
   lost: Seconds = 0,
   turning: Seconds = 0,
+  breaks: Int = 0,
 }
 
-pub data Summary { by_old: Totals, by_new: Totals, avoided: Int, extra_turning: Seconds }
+// The plan's two fields are none if the comparison has no plan.
+pub data Summary {
+  by_old: Totals,
+  by_new: Totals,
+  by_plan: Totals?,
+  avoided: Int,
+  extra_turning: Seconds,
+  saved_turning: Seconds?,
+}
 
 spec fn finishes(request: Request, outcome: Attempt?) -> Bool {
   outcome is some(made) and made.tracked == request.exposure
@@ -32,6 +41,7 @@ spec fn Totals.adds_up_until(self, requests: [Request], outcomes: [Attempt?], co
     and @lost.units
       == indexes.sum(i => requests[i].exposure.units - (outcomes[i]?.tracked.units else 0))
     and @turning.units == indexes.sum(i => outcomes[i]?.turning.units else 0)
+    and @breaks == indexes.count(i => outcomes[i] is some(made) and made.is_break)
 }
 
 spec fn Totals.adds_up(self, requests: [Request], outcomes: [Attempt?]) -> Bool {
@@ -43,6 +53,14 @@ pub fn summarize(comparison: Comparison) -> Summary {
   spec older = result.by_old
   spec newer = result.by_new
   claim older.adds_up(requests, comparison.by_old) and newer.adds_up(requests, comparison.by_new)
+  claim if comparison.by_plan is some(outcomes) {
+    result.by_plan is some(planned)
+      and planned.adds_up(requests, outcomes)
+      and result.saved_turning == newer.turning - planned.turning
+  } else {
+    result.by_plan is none and result.saved_turning is none
+  }
+
   claim result.avoided == range_list(0, requests.size).count(i => {
     is_cut_short(requests[i], comparison.by_old[i]) and finishes(requests[i], comparison.by_new[i])
   })
@@ -58,21 +76,29 @@ pub fn summarize(comparison: Comparison) -> Summary {
 
   by_old = add_up(comparison.requests, comparison.by_old)
   by_new = add_up(comparison.requests, comparison.by_new)
+  by_plan = comparison.by_plan.map(outcomes => add_up(comparison.requests, outcomes))
   var avoided = 0
   for i in 0..comparison.requests.size {
     if comparison.is_interruption_avoided(i) { avoided += 1 }
   }
 
-  Summary { by_old, by_new, avoided, extra_turning: by_new.turning - by_old.turning }
+  Summary {
+    by_old,
+    by_new,
+    by_plan,
+    avoided,
+    extra_turning: by_new.turning - by_old.turning,
+    saved_turning: by_plan.map(planned => by_new.turning - planned.turning),
+  }
 }
 
-pub fn add_up(requests: [Request], outcomes: [Attempt?]) -> Totals {
-  require outcomes.size == requests.size
-  claim if fits_requests(outcomes, requests) { result.adds_up(requests, outcomes) }
+fn add_up(requests: [Request], outcomes: [Attempt?]) -> Totals {
+  proved require fits_requests(outcomes, requests)
+  claim result.adds_up(requests, outcomes)
 
   var totals = Totals {}
   for i, request in requests {
-    invariant if fits_requests(outcomes, requests) { totals.adds_up_until(requests, outcomes, i) }
+    invariant totals.adds_up_until(requests, outcomes, i)
 
     totals.add(request.exposure, outcomes[i])
   }
@@ -81,7 +107,7 @@ pub fn add_up(requests: [Request], outcomes: [Attempt?]) -> Totals {
 }
 
 fn Totals.add(edit self, exposure: Seconds, attempt: Attempt?) {
-  Attempt { turning, tracked, stop, .. } = attempt else {
+  Attempt { turning, is_break, tracked, stop, .. } = attempt else {
     @out_of_reach += 1
     @lost += exposure
     return
@@ -90,4 +116,5 @@ fn Totals.add(edit self, exposure: Seconds, attempt: Attempt?) {
   if stop is none { @finished += 1 } else { @interrupted += 1 }
   @lost += exposure - tracked
   @turning += turning
+  if is_break { @breaks += 1 }
 }

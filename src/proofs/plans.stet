@@ -114,17 +114,23 @@ spec fn prospect(
 ) -> (Int, Int) {
   if not (0 <= i <= outcomes.size and i < outlooks.size) { return (0, 0) }
   plus(
-    cost_until(parked, night, outcomes, i),
+    cost_until(outcomes, i),
     outlooks[i].least_cost(telescope, standing_after(parked, night, outcomes[..i])),
   )
 }
 
 // An attempt's figures follow from its start, and from where the telescope was.
-proof fn start_decides(telescope: Telescope, observation: Observation, from: Pose, made: Attempt) {
+proof fn start_decides(
+  telescope: Telescope,
+  observation: Observation,
+  from: Standing,
+  made: Attempt,
+) {
   require is_fair(telescope, observation, from, made) and is_best(telescope, observation, made)
   claim made.tracked == telescope.tracking_time(observation, made.start)
   claim telescope.lasts_longest(observation, made.start)
-  claim made.turning == telescope.turning_time(from, made.start)
+  claim made.turning == telescope.turning_time(from.pose, made.start)
+  claim made.is_break == from.is_broken_by(observation.target, made.start)
   claim made.end == telescope.end_from(observation, made.start)
 }
 
@@ -146,17 +152,14 @@ proof fn one_step(
     (any choice in outlooks[i].choices { choice.start == made.start })
       and every choice in outlooks[i].choices {
         if choice.start == made.start {
-          next == plus(
-            cost_until(parked, night, outcomes, i),
-            outlooks[i].cost_by(telescope, from, choice),
-          )
+          next == plus(cost_until(outcomes, i), outlooks[i].cost_by(telescope, from, choice))
         }
       }
   } else {
     next == prospect(telescope, parked, night, outlooks, outcomes, i)
   }
 
-  if outcomes[i] is some(made) { start_decides(telescope, night[i], from.pose, made) }
+  if outcomes[i] is some(made) { start_decides(telescope, night[i], from, made) }
 }
 
 proof fn never_falls(
@@ -170,8 +173,7 @@ proof fn never_falls(
   require are_outlooks_of(telescope, night, outlooks)
   require tracks_longest(telescope, parked, night, outcomes) and 0 <= i <= night.size
   decreases night.size - i
-  claim prospect(telescope, parked, night, outlooks, outcomes, i)
-    <= cost_of(parked, night, outcomes)
+  claim prospect(telescope, parked, night, outlooks, outcomes, i) <= cost_of(outcomes)
 
   if i < night.size {
     one_step(telescope, parked, night, outlooks, outcomes, i)
@@ -191,8 +193,7 @@ proof fn never_rises(
   require tracks_longest(telescope, parked, night, outcomes) and 0 <= i <= night.size
   require follows(telescope, parked, night, outlooks, outcomes)
   decreases night.size - i
-  claim prospect(telescope, parked, night, outlooks, outcomes, i)
-    == cost_of(parked, night, outcomes)
+  claim prospect(telescope, parked, night, outlooks, outcomes, i) == cost_of(outcomes)
 
   if i < night.size {
     one_step(telescope, parked, night, outlooks, outcomes, i)
@@ -214,11 +215,11 @@ proof fn same_so_far(
   require 0 <= i <= night.size and agree_until(outcomes, other, i)
   decreases i
   claim standing_after(parked, night, outcomes[..i]) == standing_after(parked, night, other[..i])
-  claim cost_until(parked, night, outcomes, i) == cost_until(parked, night, other, i)
+  claim cost_until(outcomes, i) == cost_until(other, i)
 
   if i > 0 {
     same_so_far(telescope, parked, night, outcomes, other, i - 1)
-    from = standing_after(parked, night, outcomes[..i - 1]).pose
+    from = standing_after(parked, night, outcomes[..i - 1])
     prove start_at(outcomes, i - 1) == start_at(other, i - 1)
     if outcomes[i - 1] is some(made) { start_decides(telescope, night[i - 1], from, made) }
     if other[i - 1] is some(made) { start_decides(telescope, night[i - 1], from, made) }
@@ -239,7 +240,7 @@ proof fn wins_at(
   require tracks_longest(telescope, parked, night, outcomes)
   require tracks_longest(telescope, parked, night, other)
   require follows(telescope, parked, night, outlooks, outcomes)
-  require cost_of(parked, night, other) == cost_of(parked, night, outcomes)
+  require cost_of(other) == cost_of(outcomes)
   require 0 <= i < night.size and agree_until(outcomes, other, i)
   claim if start_at(outcomes, i) is some(start) and start_at(other, i) is some(rival) {
     settles_tie(start, rival, standing_after(parked, night, outcomes[..i]).pose)
@@ -263,14 +264,12 @@ proof fn is_least(
   require tracks_longest(telescope, parked, night, outcomes)
   require tracks_longest(telescope, parked, night, other)
   require follows(telescope, parked, night, outlooks, outcomes)
-  claim cost_of(parked, night, outcomes) <= cost_of(parked, night, other)
-  claim if cost_of(parked, night, other) == cost_of(parked, night, outcomes) {
-    wins_tie(parked, night, outcomes, other)
-  }
+  claim cost_of(outcomes) <= cost_of(other)
+  claim if cost_of(other) == cost_of(outcomes) { wins_tie(parked, night, outcomes, other) }
 
   never_rises(telescope, parked, night, outlooks, outcomes, 0)
   never_falls(telescope, parked, night, outlooks, other, 0)
-  if cost_of(parked, night, other) == cost_of(parked, night, outcomes) {
+  if cost_of(other) == cost_of(outcomes) {
     prove every i in 0..night.size {
       if agree_until(outcomes, other, i)
           and start_at(outcomes, i) is some(start)
@@ -284,7 +283,7 @@ proof fn is_least(
 }
 
 // Only a night with the same starts can win a tie against one that always takes the nearest.
-proof fn nearest_wins_ties(
+pub proof fn nearest_wins_ties(
   telescope: Telescope,
   parked: Pose,
   night: [Observation],
