@@ -1,7 +1,8 @@
 import ./angles { Angle }
 import ./axes { Axis, Speed }
 import ./helpers { observation_of, telescope }
-import ./inputs
+import ./inputs/descriptions { read_telescope }
+import ./inputs/lists { read_night }
 import ./model as exact
 import ./old_rule { OldRule, WrongAnswer }
 import ./tracks { Track }
@@ -153,8 +154,8 @@ fn as_way(outcome: Attempt?) -> exact.Way? {
 
 // The report doesn't show where an exposure ends, so it can hide a rounding error there.
 test "with odd angles and times, each attempt ends just where a model's does" (night: exact.Night) {
-  (real, start) = inputs.read_telescope(night.telescope_file())
-  comparison = compare(real, start, inputs.read_night(night.list_file()))
+  (real, start) = read_telescope(night.telescope_file())
+  comparison = compare(real, start, read_night(night.list_file()))
   choices = night.choices()
   expect comparison.by_old.map(as_way) == choices.map(both => both.0)
   expect comparison.by_new.map(as_way) == choices.map(both => both.1)

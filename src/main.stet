@@ -5,7 +5,8 @@ import cli
 import io
 import system
 import ./comparisons
-import ./inputs
+import ./inputs/descriptions { read_telescope }
+import ./inputs/lists { read_night }
 import ./reports
 import ./schedules
 
@@ -48,12 +49,12 @@ fn read_text(file: cli.File?) -> Text {
 
 fn run(options: Options) {
   description = read_text(options.telescope)
-  (telescope, parked) = inputs.read_telescope(description) catch e {
+  (telescope, parked) = read_telescope(description) catch e {
     fail bad_input(options.telescope, "{e}")
   }
 
   list = read_text(options.night)
-  night = inputs.read_night(list) catch e { fail bad_input(options.night, "{e}") }
+  night = read_night(list) catch e { fail bad_input(options.night, "{e}") }
   comparison = comparisons.compare(telescope, parked, night, options.plan) catch e {
     fail Failure {
       cause: :old_rule,

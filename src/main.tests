@@ -72,8 +72,8 @@ test "damaged input is refused or reported on" (is_night: Bool, position: u16, n
   }
 
   list: Text = if is_night { damaged(demo_night, position, new_byte) } else { demo_night }
-  (described, parked) = inputs.read_telescope(description) catch _ { return }
-  night = inputs.read_night(list) catch _ { return }
+  (described, parked) = read_telescope(description) catch _ { return }
+  night = read_night(list) catch _ { return }
   comparison = comparisons.compare(described, parked, night)
   expect reports.report(comparison).contains("Extra turning time")
   planned = comparisons.compare(described, parked, night, has_plan: true)

@@ -1,0 +1,73 @@
+// Reads the night's list, a line at a time.
+import csv
+import ../telescopes { Observation }
+import ./lines { is_comment, read_header, read_row, repeats_a_needed_column, split_line }
+import ./problems { BadRow, EmptyNight }
+import ./rows { Row, add_row, are_acceptable, is_listed_by }
+
+// How many lines aren't blank. The first of them is the header.
+spec fn filled_count(lines: [Str]) -> Int { lines.count(line => not line.is_empty()) }
+
+// Whether a line has a CR inside it, or is a comment below the header.
+spec fn has_flawed_line(lines: [Str]) -> Bool {
+  any i, line in lines {
+    line.has('\r') or (filled_count(lines[..i]) > 0 and is_comment(line))
+  }
+}
+
+// The rows that the CSV reader has decoded so far, in order.
+spec fn decoded_rows() -> [Row] {
+  csv.LineReader.decode<Row>.calls.filter_map(call => call.result)
+}
+
+// Whether the CSV reader has refused a line or one of its cells, or found a quote left open.
+spec fn has_reader_failed() -> Bool {
+  csv.LineReader.add_line returned :invalid(_)
+    or csv.LineReader.is_mid_row returned true
+    or csv.LineReader.decode<Row> failed
+}
+
+pub fn read_night(text: Str) -> List<Observation> {
+  claim if succeeds { is_listed_by(result, decoded_rows()) }
+  claim (fails BadRow) == not are_acceptable(decoded_rows())
+
+  // No line is swallowed by another, or read twice. Each is split in its turn, under its own
+  // number.
+  claim if succeeds { decoded_rows().size == filled_count(text.lines()) - 1 }
+  claim before split_line(_, given, line) {
+    not given.is_empty()
+      and text.lines().get(line - 1) == given
+      and filled_count(text.lines()[..line - 1]) == split_line.calls.size
+  }
+
+  // A good list is never turned away.
+  claim if fails {
+    fails BadRow
+      or has_reader_failed()
+      or repeats_a_needed_column returned true
+      or filled_count(text.lines()) <= 1
+      or has_flawed_line(text.lines())
+  }
+
+  lines = text.lines()
+  header = lines.find_where(line => not line.is_empty()) else fail EmptyNight {}
+  var night = List<Observation>(), reader = read_header(lines[header], header + 1)
+  spec var rows: List<Row> = []
+  for i in header + 1..lines.size {
+    invariant rows == decoded_rows() and is_listed_by(night, rows)
+    invariant are_acceptable(rows)
+    invariant rows.size == filled_count(lines[..i]) - 1
+    invariant split_line.calls.size == rows.size + 1
+
+    if lines[i].is_empty() { continue }
+    row = read_row(edit reader, lines[i], i + 1)
+    add_row(edit night, row, proof_only(rows)) catch problem {
+      fail BadRow { line: i + 1, problem }
+    }
+
+    spec rows = rows + [row]
+  }
+
+  if night.is_empty() { fail EmptyNight {} }
+  night
+}
