@@ -40,8 +40,8 @@ fn read_text(file: cli.File?) -> Text {
   }
 
   if bytes.find_invalid_utf8() is some(at) {
-    line = bytes[..at].count(byte => byte == '\n') + 1
-    fail bad_input(file, "line {line}: it isn't UTF-8 text")
+    line_number = bytes[..at].count(byte => byte == '\n') + 1
+    fail bad_input(file, "line {line_number}: it isn't UTF-8 text")
   }
 
   bytes.into_text() else panic("every byte is valid")

@@ -18,7 +18,7 @@ spec fn AxisEntry.describes(self, axis: Axis, parked: Angle) -> Bool {
 }
 
 // Returns the telescope, and where it stands at the start of the night.
-pub fn read_telescope(text: Str) -> (Telescope, Pose) {
+pub fn read_telescope(description: Str) -> (Telescope, Pose) {
   claim if succeeds { result.0.allows(result.1) }
   claim fails == json.decode_strict<TelescopeFile> failed
 
@@ -30,7 +30,7 @@ pub fn read_telescope(text: Str) -> (Telescope, Pose) {
     }
   }
 
-  TelescopeFile { mount, rotator } = json.decode_strict<TelescopeFile>(text)
+  TelescopeFile { mount, rotator } = json.decode_strict<TelescopeFile>(description)
   telescope = Telescope { mount: mount.axis(), rotator: rotator.axis() }
   (telescope, Pose { mount: mount.parked, rotator: rotator.parked })
 }

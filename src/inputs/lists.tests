@@ -1,5 +1,4 @@
 import ../helpers { frame, observation_of }
-import ./problems { BadLine }
 
 const header = "target,seconds,azimuth,rotator\n"
 
@@ -27,16 +26,20 @@ fn list_error(list: Str) -> Text {
 fn night_error(rows: Str) -> Text { list_error(header + rows) }
 
 test "a row that doesn't belong to a track is refused, with its line" {
-  expect read_night(header + " ,0,0,0") fails BadRow { line: 2, problem: :no_target }
-  expect read_night(header + "A,5,0,0") fails BadRow { line: 2, problem: :no_start }
-  expect read_night(header + "A,0,0,0\nB,5,0,0") fails BadRow { line: 3, problem: :no_start }
-  expect read_night(header + "A,0,0,0\nA,5,0,0\nA,5,0,0") fails BadRow {
-    line: 4,
+  expect read_night(header + " ,0,0,0") fails BadLine { line_number: 2, problem: :no_target }
+  expect read_night(header + "A,5,0,0") fails BadLine { line_number: 2, problem: :no_start }
+  expect read_night(header + "A,0,0,0\nB,5,0,0") fails BadLine {
+    line_number: 3,
+    problem: :no_start,
+  }
+
+  expect read_night(header + "A,0,0,0\nA,5,0,0\nA,5,0,0") fails BadLine {
+    line_number: 4,
     problem: :not_later,
   }
 
-  expect read_night(header + "A,0,0,0\n" + each("A,5,180,0", "A,5,0,-180")) fails BadRow {
-    line: 3,
+  expect read_night(header + "A,0,0,0\n" + each("A,5,180,0", "A,5,0,-180")) fails BadLine {
+    line_number: 3,
     problem: :half_turn,
   }
 }
@@ -87,9 +90,9 @@ test "other columns never change what's read" (others: List<OtherColumn>) {
   expect read_night(list) == [observation_of([350, 10], [5, 6])]
 
   // A bad row is still found on its own line.
-  line = list.count("\n") + 1
+  line_number = list.count("\n") + 1
   add_line(edit list, "Vega,100,11,7", others)
-  expect read_night(list) fails BadRow { line, problem: :not_later }
+  expect read_night(list) fails BadLine { line_number, problem: :not_later }
 }
 
 test "a column that's needed can't be given twice" (others: List<OtherColumn>) {
@@ -130,13 +133,20 @@ test "an error's line counts the header and blank lines" {
   expect night_error("\n\r\nA,0,x,0").ends_with("on line 4")
   expect night_error("\nA,0,0\n")
     == "a row has a different number of cells than the header, on line 3"
-  expect read_night("\n\n" + header + "\nA,5,0,0") fails BadRow { line: 5, problem: :no_start }
-  expect read_night(header + "\nA,0,0,\"" + each("", "\n")) fails BadLine {
-    line: 3,
-    flaw: :open_quote,
+  expect read_night("\n\n" + header + "\nA,5,0,0") fails BadLine {
+    line_number: 5,
+    problem: :no_start,
   }
 
-  expect read_night(header + "\nA,0,0,0\r") fails BadLine { line: 3, flaw: :carriage_return }
+  expect read_night(header + "\nA,0,0,\"" + each("", "\n")) fails BadLine {
+    line_number: 3,
+    problem: :open_quote,
+  }
+
+  expect read_night(header + "\nA,0,0,0\r") fails BadLine {
+    line_number: 3,
+    problem: :carriage_return,
+  }
 }
 
 test "only the byte-order mark that begins the file is dropped" {
@@ -197,8 +207,8 @@ test "each line is one row, or the first that has a line break in a cell is refu
   }
 
   night = read_night(list) catch e {
-    line = first_broken else panic("a good list was refused: {e}")
-    expect "{e}".starts_with("line {line}: a cell holds a line break")
+    line_number = first_broken else panic("a good list was refused: {e}")
+    expect "{e}".starts_with("line {line_number}: a cell holds a line break")
     return
   }
 
@@ -224,8 +234,9 @@ test "an error only names a line that's in the list, and isn't blank" (scraps: L
   reason = list_error(list)
   if reason == "no error" or reason == "there are no observations" { return }
   digits = reason.cut_text("line ").1 else panic("no line is named: {reason}")
-  line = digits.split_in(ascii_set(": ")).first()?.to_int() else panic("that's no line: {reason}")
-  expect list.lines().get(line - 1) is some(text) and not text.is_empty()
+  line_number =
+    digits.split_in(ascii_set(": ")).first()?.to_int() else panic("that's no line: {reason}")
+  expect list.lines().get(line_number - 1) is some(line) and not line.is_empty()
 }
 
 // Unicode's White_Space characters, apart from LF and CR.
@@ -308,15 +319,15 @@ test "a name is read as what's between the white space at its ends" (
   if first == second {
     expect read_night(list) == [frame(first.text, [10, 11], [5, 6])]
   } else {
-    expect read_night(list) fails BadRow { line: 3, problem: :no_start }
+    expect read_night(list) fails BadLine { line_number: 3, problem: :no_start }
   }
 }
 
 test "every kind of white space is dropped, and alone it isn't a name" (padding: Padding) {
   space = "{each(white_space)}"
   expect read_night("{header}{space}Vega{space},0,10,5") == [observation_of([10], [5])]
-  expect read_night("{header}{padding.around(space)},0,10,5") fails BadRow {
-    line: 2,
+  expect read_night("{header}{padding.around(space)},0,10,5") fails BadLine {
+    line_number: 2,
     problem: :no_target,
   }
 }
