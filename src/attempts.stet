@@ -1,7 +1,8 @@
 // What comes of starting an observation with a given pose. Every rule is judged by this.
 import ./axes { is_on_track }
+import ./observations { Observation }
 import ./sequences { Standing, is_long_turn }
-import ./telescopes { Observation, Pose, Telescope }
+import ./telescopes { Pose, Telescope }
 import ./tracks { Elapsed, Seconds }
 
 // What ends an exposure early.

@@ -2,9 +2,10 @@
 import ./attempts { Attempt }
 import ./new_rule
 import ./nights { is_fair_night, takes_nearest, tracks_longest }
+import ./observations { Observation }
 import ./old_rule { are_answers_possible, takes_old_answers }
 import ./plans { agree_until, cost_of, nearest_wins_ties }
-import ./telescopes { Observation, Pose, Telescope }
+import ./telescopes { Pose, Telescope }
 import ./tracks { Elapsed }
 
 // An observation without its tracks, which are large and which the report doesn't need.

@@ -1,6 +1,7 @@
 import ./angles { Angle }
 import ./axes { Axis }
-import ./telescopes { Observation, Telescope }
+import ./observations { Observation }
+import ./telescopes { Telescope }
 import ./tracks { Track }
 
 // This is the same as the demo's.

@@ -1,10 +1,12 @@
 // The new rule, which chooses a start for both axes by looking at the whole exposure.
 import ./attempts { Attempt, attempt }
+import ./axes { is_preferred }
 import ./nights {
   carry_on, is_best, is_fair, is_nearest, standing_after, takes_nearest, tracks_longest,
 }
+import ./observations { Observation }
 import ./sequences { Standing }
-import ./telescopes { Observation, Pose, Telescope }
+import ./telescopes { Pose, Telescope }
 
 // Returns what comes of each observation under the new rule.
 pub fn follow(telescope: Telescope, parked: Pose, night: [Observation]) -> List<Attempt?> {
@@ -24,9 +26,51 @@ pub fn follow(telescope: Telescope, parked: Pose, night: [Observation]) -> List<
 }
 
 fn observe(telescope: Telescope, observation: Observation, from: Standing) -> Attempt? {
-  claim result?.start == telescope.choose(observation, from.pose)
+  claim result?.start == choose(telescope, observation, from.pose)
   claim is_fair(telescope, observation, from, result) and is_best(telescope, observation, result)
   claim if result is some(made) { is_nearest(telescope, observation, from.pose, made) }
 
-  attempt(telescope, observation, from, try telescope.choose(observation, from.pose))
+  attempt(telescope, observation, from, try choose(telescope, observation, from.pose))
+}
+
+// Returns where to start an observation, or none if the target is out of either axis's reach.
+fn choose(telescope: Telescope, observation: Observation, current: Pose) -> Pose? {
+  claim never panics
+  claim if result is some(chosen) { telescope.can_start_at(observation, chosen) }
+
+  // If any start can finish the exposure, the chosen one does.
+  claim every other: Pose {
+    if telescope.can_start_at(observation, other) and telescope.can_finish(observation, other) {
+      result is some(chosen) and telescope.can_finish(observation, chosen)
+    }
+  }
+
+  // No other start lasts longer.
+  claim every other: Pose {
+    if telescope.can_start_at(observation, other) {
+      result is some(chosen)
+        and telescope.tracking_time(observation, other)
+          <= telescope.tracking_time(observation, chosen)
+    }
+  }
+
+  // No start that lasts as long is nearer, or as near and lower, on either axis.
+  claim every other: Pose {
+    if result is some(chosen)
+        and telescope.can_start_at(observation, other)
+        and telescope.tracking_time(observation, other)
+          == telescope.tracking_time(observation, chosen) {
+      is_preferred(chosen.mount, other.mount, current.mount)
+        and is_preferred(chosen.rotator, other.rotator, current.rotator)
+    }
+  }
+
+  // Tracking ends when either axis meets a limit or can't keep up, so neither need go the long way
+  // to last longer than that.
+  needed = try telescope.longest_tracking_time(observation)
+  mount = telescope.mount.nearest_start(observation.mount, current.mount, needed)
+    else panic("the mount's longest start lasts long enough")
+  rotator = telescope.rotator.nearest_start(observation.rotator, current.rotator, needed)
+    else panic("the rotator's longest start lasts long enough")
+  Pose { mount, rotator }
 }

@@ -2,8 +2,9 @@
 // and each rule carries on from where it left the telescope.
 import ./attempts { Attempt }
 import ./axes { is_preferred }
+import ./observations { Observation }
 import ./sequences { Standing }
-import ./telescopes { Observation, Pose, Telescope }
+import ./telescopes { Pose, Telescope }
 import ./tracks { Elapsed }
 
 // A rule stands where its latest attempt ended, or is still parked if it has made none.

@@ -3,8 +3,9 @@ import ./angles { Angle, is_same_direction }
 import ./attempts { Attempt, attempt }
 import ./axes { Axis }
 import ./nights { carry_on, is_fair, is_fair_night, standing_after }
+import ./observations { Observation }
 import ./sequences { Standing }
-import ./telescopes { Observation, Pose, Telescope }
+import ./telescopes { Pose, Telescope }
 import ./tracks { Track }
 
 pub port OldRule {

@@ -5,9 +5,11 @@ part proofs/plans
 import ./angles { Angle, Degrees }
 import ./attempts { Attempt, attempt }
 import ./axes { is_preferred }
+import ./courses { end_from, longest_courses }
 import ./nights { carry_on, is_best, is_fair, standing_after, takes_nearest, tracks_longest }
+import ./observations { Observation }
 import ./sequences { Standing, is_long_turn }
-import ./telescopes { Observation, Pose, Telescope }
+import ./telescopes { Pose, Telescope }
 import ./tracks { Seconds }
 
 // Fewer sequence breaks come first, and then less turning.
@@ -57,7 +59,7 @@ fn nearness(start: Pose, from: Pose) -> (Degrees, Angle, Degrees, Angle) {
 fn Outlook.before(self, telescope: Telescope, observation: Observation, index: Size) -> Outlook {
   claim result.precedes(self, telescope, observation, index)
 
-  courses = telescope.longest_courses(observation)
+  courses = longest_courses(telescope, observation)
   if courses.is_empty() { return self }  // It's out of reach, and so is passed over.
   target = observation.target
   choices = courses.map(course => Choice {

@@ -1,6 +1,7 @@
 import ./comparisons { compare }
 import ./helpers { narrow_rotator, observation_of, telescope }
-import ./telescopes { Observation, Pose }
+import ./observations { Observation }
+import ./telescopes { Pose }
 
 const parked = Pose { mount: 240, rotator: 0 }
 

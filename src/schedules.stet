@@ -2,8 +2,9 @@
 import csv
 import ./attempts { Attempt }
 import ./nights { is_best }
+import ./observations { Observation }
 import ./reports { number }
-import ./telescopes { Observation, Pose, Telescope }
+import ./telescopes { Pose, Telescope }
 import ./tracks { Elapsed, Seconds }
 
 const columns: List<Text> = [

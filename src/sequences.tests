@@ -2,7 +2,7 @@ import ./angles { Angle }
 import ./attempts { attempt }
 import ./helpers { frame, telescope }
 import ./nights { carry_on }
-import ./telescopes { Observation }
+import ./observations { Observation }
 
 const parked = Pose { mount: -200, rotator: 0 }
 

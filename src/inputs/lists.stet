@@ -1,6 +1,6 @@
 // Reads the night's list, a line at a time.
 import csv
-import ../telescopes { Observation }
+import ../observations { Observation }
 import ./lines { is_comment, read_header, read_row, repeats_a_needed_column, split_line }
 import ./problems { BadLine, EmptyNight }
 import ./rows { Row, add_row, are_acceptable, is_listed_by }

@@ -3,7 +3,7 @@
 import csv
 import unicode
 import ../angles { Angle, is_same_direction }
-import ../telescopes { Observation }
+import ../observations { Observation }
 import ../tracks { Elapsed, Track }
 import ./problems { Problem }
 

@@ -74,7 +74,7 @@ spec fn Outlook.precedes(
     and every choice in @choices {
       telescope.lasts_longest(observation, choice.start)
         and choice.cost.exact() == later.least_cost(telescope, Standing {
-          pose: telescope.end_from(observation, choice.start),
+          pose: end_from(telescope, observation, choice.start),
           target: @target,
         })
     }
@@ -131,7 +131,7 @@ proof fn start_decides(
   claim telescope.lasts_longest(observation, made.start)
   claim made.turning == telescope.turning_time(from.pose, made.start)
   claim made.is_break == from.is_broken_by(observation.target, made.start)
-  claim made.end == telescope.end_from(observation, made.start)
+  claim made.end == end_from(telescope, observation, made.start)
 }
 
 // A start adds to the prospect as much as its choice costs more than the least.
