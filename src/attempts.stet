@@ -1,4 +1,4 @@
-// What comes of starting an observation with a given pose. Every rule is judged by this.
+// What comes of starting an observation with a given pose. Every rule uses this.
 import ./axes { is_on_track }
 import ./observations { Observation }
 import ./sequences { Standing, is_long_turn }

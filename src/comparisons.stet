@@ -1,7 +1,7 @@
 // Runs a night's list under each rule, and keeps what came of it side by side.
 import ./attempts { Attempt }
+import ./judging { are_fair_all_night, are_longest_all_night, are_nearest_all_night }
 import ./new_rule
-import ./nights { is_fair_night, takes_nearest, tracks_longest }
 import ./observations { Observation }
 import ./old_rule { are_answers_possible, takes_old_answers }
 import ./plans { agree_until, cost_of, nearest_wins_ties }
@@ -11,7 +11,7 @@ import ./tracks { Elapsed }
 // An observation without its tracks, which are large and which the report doesn't need.
 pub data Request { target: Text, exposure: Elapsed }
 
-// Each rule has an outcome for each request.
+// Each rule has an outcome for each request, which is none if the target is out of reach.
 pub type Comparison {
   pub readonly requests: List<Request>,
   pub readonly by_old: List<Attempt?>,
@@ -70,10 +70,12 @@ spec fn are_compared(
     and (every i, request in comparison.requests {
       request.target == night[i].target and request.exposure == night[i].exposure()
     })
-    and is_fair_night(telescope, parked, night, comparison.by_old)
-    and tracks_longest(telescope, parked, night, comparison.by_new)
-    and takes_nearest(telescope, parked, night, comparison.by_new)
-    and if comparison.by_plan is some(by_plan) { tracks_longest(telescope, parked, night, by_plan) }
+    and are_fair_all_night(telescope, parked, night, comparison.by_old)
+    and are_longest_all_night(telescope, parked, night, comparison.by_new)
+    and are_nearest_all_night(telescope, parked, night, comparison.by_new)
+    and if comparison.by_plan is some(by_plan) {
+      are_longest_all_night(telescope, parked, night, by_plan)
+    }
 }
 
 pub fn compare(

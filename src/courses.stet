@@ -25,12 +25,12 @@ pub spec fn end_from(telescope: Telescope, observation: Observation, start: Pose
 // out of reach.
 pub fn longest_courses(telescope: Telescope, observation: Observation) -> List<Course> {
   claim every course in result {
-    telescope.lasts_longest(observation, course.start)
+    telescope.is_longest_start(observation, course.start)
       and course.end == end_from(telescope, observation, course.start)
   }
 
   claim every start: Pose {
-    if telescope.lasts_longest(observation, start) {
+    if telescope.is_longest_start(observation, start) {
       any course in result { course.start == start }
     }
   }
@@ -43,7 +43,7 @@ pub fn longest_courses(telescope: Telescope, observation: Observation) -> List<C
   mounts = axis_courses(telescope.mount, observation.mount, needed)
   rotators = axis_courses(telescope.rotator, observation.rotator, needed)
   prove every start: Pose {
-    if telescope.lasts_longest(observation, start) {
+    if telescope.is_longest_start(observation, start) {
       telescope.mount.lasts_from(observation.mount, start.mount, needed)
         and telescope.rotator.lasts_from(observation.rotator, start.rotator, needed)
     }

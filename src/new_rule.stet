@@ -1,8 +1,9 @@
 // The new rule, which chooses a start for both axes by looking at the whole exposure.
 import ./attempts { Attempt, attempt }
 import ./axes { is_preferred }
-import ./nights {
-  carry_on, is_best, is_fair, is_nearest, standing_after, takes_nearest, tracks_longest,
+import ./judging {
+  are_longest_all_night, are_nearest_all_night, carry_on, is_fair, is_longest_outcome, is_nearest,
+  standing_after,
 }
 import ./observations { Observation }
 import ./sequences { Standing }
@@ -10,8 +11,8 @@ import ./telescopes { Pose, Telescope }
 
 // Returns what comes of each observation under the new rule.
 pub fn follow(telescope: Telescope, parked: Pose, night: [Observation]) -> List<Attempt?> {
-  claim tracks_longest(telescope, parked, night, result)
-  claim takes_nearest(telescope, parked, night, result)
+  claim are_longest_all_night(telescope, parked, night, result)
+  claim are_nearest_all_night(telescope, parked, night, result)
 
   var outcomes = List<Attempt?>(), standing = Standing { pose: parked }
   for observation in night {
@@ -27,7 +28,8 @@ pub fn follow(telescope: Telescope, parked: Pose, night: [Observation]) -> List<
 
 fn observe(telescope: Telescope, observation: Observation, from: Standing) -> Attempt? {
   claim result?.start == choose(telescope, observation, from.pose)
-  claim is_fair(telescope, observation, from, result) and is_best(telescope, observation, result)
+  claim is_fair(telescope, observation, from, result)
+    and is_longest_outcome(telescope, observation, result)
   claim if result is some(made) { is_nearest(telescope, observation, from.pose, made) }
 
   attempt(telescope, observation, from, try choose(telescope, observation, from.pose))

@@ -2,7 +2,7 @@
 import ./angles { Angle, is_same_direction }
 import ./attempts { Attempt, attempt }
 import ./axes { Axis }
-import ./nights { carry_on, is_fair, is_fair_night, standing_after }
+import ./judging { are_fair_all_night, carry_on, is_fair, standing_after }
 import ./observations { Observation }
 import ./sequences { Standing }
 import ./telescopes { Pose, Telescope }
@@ -71,7 +71,7 @@ pub spec fn are_answers_possible() -> Bool {
 // Returns what comes of each observation under the old rule.
 pub fn follow(telescope: Telescope, parked: Pose, night: [Observation]) -> List<Attempt?> {
   require telescope.allows(parked)
-  claim if succeeds { is_fair_night(telescope, parked, night, result) }
+  claim if succeeds { are_fair_all_night(telescope, parked, night, result) }
   claim if succeeds { takes_old_answers(telescope, parked, night, result) }
   claim succeeds == are_answers_possible()
 

@@ -6,7 +6,10 @@ import ./angles { Angle, Degrees }
 import ./attempts { Attempt, attempt }
 import ./axes { is_preferred }
 import ./courses { end_from, longest_courses }
-import ./nights { carry_on, is_best, is_fair, standing_after, takes_nearest, tracks_longest }
+import ./judging {
+  are_longest_all_night, are_nearest_all_night, carry_on, is_fair, is_longest_outcome,
+  standing_after,
+}
 import ./observations { Observation }
 import ./sequences { Standing, is_long_turn }
 import ./telescopes { Pose, Telescope }
@@ -30,7 +33,7 @@ fn Outlook.best(self, telescope: Telescope, from: Standing) -> Choice? {
   claim (result is none) == @choices.is_empty()
   claim if result is some(best) {
     best.cost.exact() == @least_cost(telescope, from)
-      and @is_best_start(telescope, from, best.start)
+      and @is_cheapest_start(telescope, from, best.start)
   }
 
   is_sequence = from.target == @target
@@ -89,8 +92,9 @@ fn Outlook.observe(
   later: ProofOnly<Outlook>,
 ) -> Attempt? {
   proved require @precedes(later, telescope, observation, index) and later.index > index
-  claim is_fair(telescope, observation, from, result) and is_best(telescope, observation, result)
-  claim if result is some(made) { @is_best_start(telescope, from, made.start) }
+  claim is_fair(telescope, observation, from, result)
+    and is_longest_outcome(telescope, observation, result)
+  claim if result is some(made) { @is_cheapest_start(telescope, from, made.start) }
 
   if @index != index { return none }
   chosen = @best(telescope, from) else panic("an observation that's within reach has a choice")
@@ -141,16 +145,17 @@ pub spec fn wins_tie(
 
 // Returns what comes of each observation under the plan, which is none if it's out of reach.
 pub fn plan(telescope: Telescope, parked: Pose, night: [Observation]) -> List<Attempt?> {
-  claim tracks_longest(telescope, parked, night, result)
+  claim are_longest_all_night(telescope, parked, night, result)
 
   // No night that tracks as long has fewer sequence breaks, or as few and less turning.
   claim every other: List<Attempt?> {
-    if tracks_longest(telescope, parked, night, other) { cost_of(result) <= cost_of(other) }
+    if are_longest_all_night(telescope, parked, night, other) { cost_of(result) <= cost_of(other) }
   }
 
   // If another night is as good, the plan wins the tie.
   claim every other: List<Attempt?> {
-    if tracks_longest(telescope, parked, night, other) and cost_of(other) == cost_of(result) {
+    if are_longest_all_night(telescope, parked, night, other)
+        and cost_of(other) == cost_of(result) {
       wins_tie(parked, night, result, other)
     }
   }
@@ -161,7 +166,7 @@ pub fn plan(telescope: Telescope, parked: Pose, night: [Observation]) -> List<At
     invariant outcomes.size == i and standing == standing_after(parked, night, outcomes)
     invariant every j in 0..i {
       is_fair(telescope, night[j], standing_after(parked, night, outcomes[..j]), outcomes[j])
-        and is_best(telescope, night[j], outcomes[j])
+        and is_longest_outcome(telescope, night[j], outcomes[j])
     }
 
     outcome = outlooks[i].observe(telescope, observation, i, standing, proof_only(outlooks[i + 1]))
@@ -170,7 +175,7 @@ pub fn plan(telescope: Telescope, parked: Pose, night: [Observation]) -> List<At
   }
 
   prove every other: List<Attempt?> {
-    if tracks_longest(telescope, parked, night, other) {
+    if are_longest_all_night(telescope, parked, night, other) {
       cost_of(outcomes) <= cost_of(other)
         and if cost_of(other) == cost_of(outcomes) { wins_tie(parked, night, outcomes, other) }
     }

@@ -1,7 +1,7 @@
 // One rule's night as the control system loads it: CSV, with times in whole seconds.
 import csv
 import ./attempts { Attempt }
-import ./nights { is_best }
+import ./judging { is_longest_outcome }
 import ./observations { Observation }
 import ./reports { number }
 import ./telescopes { Pose, Telescope }
@@ -15,8 +15,8 @@ const byte_order_mark = "\u{feff}"
 
 // Whether this comes of a start that lasts as long as any can, as the new rule's and the plan's do,
 // and its times are possible ones.
-spec fn is_longest(telescope: Telescope, observation: Observation, outcome: Attempt?) -> Bool {
-  is_best(telescope, observation, outcome)
+spec fn is_fit_to_load(telescope: Telescope, observation: Observation, outcome: Attempt?) -> Bool {
+  is_longest_outcome(telescope, observation, outcome)
     and if outcome is some(made) { made.tracked <= observation.exposure() and made.turning >= 0 }
 }
 
@@ -61,7 +61,7 @@ spec fn reads_as(text: [u8], rows: [List<Text>]) -> Bool {
 
 pub fn schedule(telescope: Telescope, night: [Observation], outcomes: [Attempt?]) -> Text {
   require outcomes.size == night.size
-  proved require every i in 0..night.size { is_longest(telescope, night[i], outcomes[i]) }
+  proved require every i in 0..night.size { is_fit_to_load(telescope, night[i], outcomes[i]) }
 
   // A reader finds the header, a row for each observation in turn, and nothing else.
   claim if every observation in night { not observation.target.starts_with(byte_order_mark) } {
@@ -75,7 +75,7 @@ pub fn schedule(telescope: Telescope, night: [Observation], outcomes: [Attempt?]
 
 fn rows_for(telescope: Telescope, night: [Observation], outcomes: [Attempt?]) -> List<List<Text>> {
   require outcomes.size == night.size
-  proved require every i in 0..night.size { is_longest(telescope, night[i], outcomes[i]) }
+  proved require every i in 0..night.size { is_fit_to_load(telescope, night[i], outcomes[i]) }
   claim are_rows_for(result, telescope, night, outcomes)
 
   var rows: List<List<Text>> = [columns]
@@ -89,7 +89,7 @@ fn cells(
   observation: Observation,
   outcome: Attempt?,
 ) -> List<Text> {
-  proved require is_longest(telescope, observation, outcome)
+  proved require is_fit_to_load(telescope, observation, outcome)
   claim is_row_for(result, telescope, row_number, observation, outcome)
 
   made = outcome else return ["{row_number}", observation.target, "", "", "", "", "out of reach"]
@@ -168,7 +168,7 @@ spec fn safe_seconds(telescope: Telescope, observation: Observation, made: Attem
 // The control system tracks for as long as it's told, so this is the nearest second only if that's
 // safe. Otherwise it's the second before.
 fn tracking_seconds(telescope: Telescope, observation: Observation, made: Attempt) -> Int {
-  proved require is_longest(telescope, observation, made)
+  proved require is_fit_to_load(telescope, observation, made)
   claim can_track(telescope, observation, made.start, result)
   claim result == safe_seconds(telescope, observation, made)
 

@@ -1,7 +1,7 @@
 import ./angles { Angle }
 import ./attempts { attempt }
 import ./helpers { frame, telescope }
-import ./nights { carry_on }
+import ./judging { carry_on }
 import ./observations { Observation }
 
 const parked = Pose { mount: -200, rotator: 0 }

@@ -102,7 +102,7 @@ pub fn Telescope.longest_tracking_time(self, observation: Observation) -> Elapse
 }
 
 // Whether this start lasts as long as any can.
-pub spec fn Telescope.lasts_longest(self, observation: Observation, start: Pose) -> Bool {
+pub spec fn Telescope.is_longest_start(self, observation: Observation, start: Pose) -> Bool {
   @can_start_at(observation, start) and every other: Pose {
     if @can_start_at(observation, other) {
       @tracking_time(observation, other) <= @tracking_time(observation, start)

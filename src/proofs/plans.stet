@@ -44,7 +44,7 @@ spec fn Outlook.least_cost(self, telescope: Telescope, from: Standing) -> (Int, 
 }
 
 // Whether a start is among the choices that cost least, and is the one that settles a tie.
-spec fn Outlook.is_best_start(self, telescope: Telescope, from: Standing, start: Pose) -> Bool {
+spec fn Outlook.is_cheapest_start(self, telescope: Telescope, from: Standing, start: Pose) -> Bool {
   least = @least_cost(telescope, from)
   (any choice in @choices {
     choice.start == start and @cost_by(telescope, from, choice) == least
@@ -67,12 +67,12 @@ spec fn Outlook.precedes(
     and @target == observation.target
     and not @choices.is_empty()
     and (every start: Pose {
-      if telescope.lasts_longest(observation, start) {
+      if telescope.is_longest_start(observation, start) {
         any choice in @choices { choice.start == start }
       }
     })
     and every choice in @choices {
-      telescope.lasts_longest(observation, choice.start)
+      telescope.is_longest_start(observation, choice.start)
         and choice.cost.exact() == later.least_cost(telescope, Standing {
           pose: end_from(telescope, observation, choice.start),
           target: @target,
@@ -99,7 +99,11 @@ spec fn follows(
 ) -> Bool {
   outlooks.size >= outcomes.size and every i in 0..outcomes.size {
     if outcomes[i] is some(made) {
-      outlooks[i].is_best_start(telescope, standing_after(parked, night, outcomes[..i]), made.start)
+      outlooks[i].is_cheapest_start(
+        telescope,
+        standing_after(parked, night, outcomes[..i]),
+        made.start,
+      )
     }
   }
 }
@@ -126,9 +130,10 @@ proof fn start_decides(
   from: Standing,
   made: Attempt,
 ) {
-  require is_fair(telescope, observation, from, made) and is_best(telescope, observation, made)
+  require is_fair(telescope, observation, from, made)
+    and is_longest_outcome(telescope, observation, made)
   claim made.tracked == telescope.tracking_time(observation, made.start)
-  claim telescope.lasts_longest(observation, made.start)
+  claim telescope.is_longest_start(observation, made.start)
   claim made.turning == telescope.turning_time(from.pose, made.start)
   claim made.is_break == from.is_broken_by(observation.target, made.start)
   claim made.end == end_from(telescope, observation, made.start)
@@ -144,7 +149,7 @@ proof fn one_step(
   i: Int,
 ) {
   require are_outlooks_of(telescope, night, outlooks)
-  require tracks_longest(telescope, parked, night, outcomes) and 0 <= i < night.size
+  require are_longest_all_night(telescope, parked, night, outcomes) and 0 <= i < night.size
 
   spec from = standing_after(parked, night, outcomes[..i])
   spec next = prospect(telescope, parked, night, outlooks, outcomes, i + 1)
@@ -171,7 +176,7 @@ proof fn never_falls(
   i: Int,
 ) {
   require are_outlooks_of(telescope, night, outlooks)
-  require tracks_longest(telescope, parked, night, outcomes) and 0 <= i <= night.size
+  require are_longest_all_night(telescope, parked, night, outcomes) and 0 <= i <= night.size
   decreases night.size - i
   claim prospect(telescope, parked, night, outlooks, outcomes, i) <= cost_of(outcomes)
 
@@ -190,7 +195,7 @@ proof fn never_rises(
   i: Int,
 ) {
   require are_outlooks_of(telescope, night, outlooks)
-  require tracks_longest(telescope, parked, night, outcomes) and 0 <= i <= night.size
+  require are_longest_all_night(telescope, parked, night, outcomes) and 0 <= i <= night.size
   require follows(telescope, parked, night, outlooks, outcomes)
   decreases night.size - i
   claim prospect(telescope, parked, night, outlooks, outcomes, i) == cost_of(outcomes)
@@ -210,8 +215,8 @@ proof fn same_so_far(
   other: [Attempt?],
   i: Int,
 ) {
-  require tracks_longest(telescope, parked, night, outcomes)
-  require tracks_longest(telescope, parked, night, other)
+  require are_longest_all_night(telescope, parked, night, outcomes)
+  require are_longest_all_night(telescope, parked, night, other)
   require 0 <= i <= night.size and agree_until(outcomes, other, i)
   decreases i
   claim standing_after(parked, night, outcomes[..i]) == standing_after(parked, night, other[..i])
@@ -237,8 +242,8 @@ proof fn wins_at(
   i: Int,
 ) {
   require are_outlooks_of(telescope, night, outlooks)
-  require tracks_longest(telescope, parked, night, outcomes)
-  require tracks_longest(telescope, parked, night, other)
+  require are_longest_all_night(telescope, parked, night, outcomes)
+  require are_longest_all_night(telescope, parked, night, other)
   require follows(telescope, parked, night, outlooks, outcomes)
   require cost_of(other) == cost_of(outcomes)
   require 0 <= i < night.size and agree_until(outcomes, other, i)
@@ -261,8 +266,8 @@ proof fn is_least(
   other: [Attempt?],
 ) {
   require are_outlooks_of(telescope, night, outlooks)
-  require tracks_longest(telescope, parked, night, outcomes)
-  require tracks_longest(telescope, parked, night, other)
+  require are_longest_all_night(telescope, parked, night, outcomes)
+  require are_longest_all_night(telescope, parked, night, other)
   require follows(telescope, parked, night, outlooks, outcomes)
   claim cost_of(outcomes) <= cost_of(other)
   claim if cost_of(other) == cost_of(outcomes) { wins_tie(parked, night, outcomes, other) }
@@ -291,9 +296,9 @@ pub proof fn nearest_wins_ties(
   nearest: [Attempt?],
   i: Int,
 ) {
-  require tracks_longest(telescope, parked, night, outcomes)
-  require tracks_longest(telescope, parked, night, nearest)
-  require takes_nearest(telescope, parked, night, nearest)
+  require are_longest_all_night(telescope, parked, night, outcomes)
+  require are_longest_all_night(telescope, parked, night, nearest)
+  require are_nearest_all_night(telescope, parked, night, nearest)
   require wins_tie(parked, night, outcomes, nearest) and 0 <= i <= night.size
   decreases i
   claim agree_until(outcomes, nearest, i)

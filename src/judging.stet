@@ -1,5 +1,5 @@
-// What all three rules are judged by. A rule's night is a list with what came of each observation,
-// and each rule carries on from where it left the telescope.
+// What all three rules are judged by. Each turns a night into a list of outcomes, with one for each
+// observation: the attempt that it made, or none if the target is out of reach.
 import ./attempts { Attempt }
 import ./axes { is_preferred }
 import ./observations { Observation }
@@ -22,7 +22,11 @@ pub fn carry_on(from: Standing, observation: Observation, outcome: Attempt?) -> 
 
 // What the operator relies on: the start faces the target, it's safe for the time that's given, and
 // no other start is safe for longer, or finishes when this one doesn't.
-pub spec fn is_best(telescope: Telescope, observation: Observation, outcome: Attempt?) -> Bool {
+pub spec fn is_longest_outcome(
+  telescope: Telescope,
+  observation: Observation,
+  outcome: Attempt?,
+) -> Bool {
   best = outcome else return every other: Pose { not telescope.can_start_at(observation, other) }
   telescope.can_start_at(observation, best.start)
     and telescope.is_safe_until(observation, best.start, best.tracked)
@@ -67,7 +71,8 @@ pub spec fn is_fair(
   telescope.can_start_at(observation, made.start) and made.is_accurate(telescope, observation, from)
 }
 
-pub spec fn is_fair_night(
+// Whether each outcome is fair, from where those before it left the telescope.
+pub spec fn are_fair_all_night(
   telescope: Telescope,
   parked: Pose,
   night: [Observation],
@@ -78,9 +83,9 @@ pub spec fn is_fair_night(
   }
 }
 
-// Whether this is what comes of a night's starts, each of which lasts as long as any can. It begins
-// parked, and is judged as the other rules are.
-pub spec fn tracks_longest(
+// Whether each outcome is fair, and also lasts as long as any can, as the new rule's and the plan's
+// do.
+pub spec fn are_longest_all_night(
   telescope: Telescope,
   parked: Pose,
   night: [Observation],
@@ -88,12 +93,12 @@ pub spec fn tracks_longest(
 ) -> Bool {
   outcomes.size == night.size and every i in 0..night.size {
     is_fair(telescope, night[i], standing_after(parked, night, outcomes[..i]), outcomes[i])
-      and is_best(telescope, night[i], outcomes[i])
+      and is_longest_outcome(telescope, night[i], outcomes[i])
   }
 }
 
 // Whether each start is the nearest that lasts as long, as the new rule's are.
-pub spec fn takes_nearest(
+pub spec fn are_nearest_all_night(
   telescope: Telescope,
   parked: Pose,
   night: [Observation],
