@@ -2,6 +2,7 @@
 import unicode
 import ./attempts { Attempt }
 import ./comparisons { Comparison }
+import ./numbers { number }
 import ./totals { Summary, Totals, summarize }
 import ./tracks { Seconds }
 
@@ -82,5 +83,3 @@ fn add_column(edit rows: List<List<Text>>, title: Str, totals: Totals) {
 }
 
 fn seconds(time: Seconds) -> Text { "{number(time)} s" }
-
-pub fn number<D: Decimal>(value: D) -> Text { value.text().without_trailing_zeros() }

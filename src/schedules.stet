@@ -2,8 +2,8 @@
 import csv
 import ./attempts { Attempt }
 import ./judging { is_longest_outcome }
+import ./numbers { number }
 import ./observations { Observation }
-import ./reports { number }
 import ./telescopes { Pose, Telescope }
 import ./tracks { Elapsed, Seconds }
 
@@ -64,13 +64,45 @@ pub fn schedule(telescope: Telescope, night: [Observation], outcomes: [Attempt?]
   proved require every i in 0..night.size { is_fit_to_load(telescope, night[i], outcomes[i]) }
 
   // A reader finds the header, a row for each observation in turn, and nothing else.
-  claim if every observation in night { not observation.target.starts_with(byte_order_mark) } {
+  spec is_all_by_library = every each in night { not is_quoted_needlessly(each.target) }
+  claim if is_all_by_library {
     any rows: List<List<Text>> {
       reads_as(result, rows) and are_rows_for(rows, telescope, night, outcomes)
     }
   }
 
-  write(rows_for(telescope, night, outcomes))
+  rows = rows_for(telescope, night, outcomes)
+  var text = ""
+  csv.add_exact_row(edit text, rows[0], ',', :lf)
+  for i, observation in night {
+    invariant if is_all_by_library { text == lines_of(rows[..i + 1]) }
+
+    if is_quoted_needlessly(observation.target) {
+      text.add("{rows[i + 1].join(",")}\n")
+    } else {
+      csv.add_exact_row(edit text, rows[i + 1], ',', :lf)
+    }
+  }
+
+  proof lines_read_back(rows)
+  text
+}
+
+// This is the one exception to writing rows with the CSV library. That quotes a cell just for
+// beginning with a byte-order mark, which a reader would drop from the start of a file. But a name
+// is never at the start, and the control system only gets the quotes that are needed. So such a row
+// is written plainly, and the library's proof that it reads back doesn't cover it.
+fn is_quoted_needlessly(name: Str) -> Bool {
+  claim if result { name.starts_with(byte_order_mark) }
+
+  // After a letter, the mark is ordinary text, so any quotes are there for another reason.
+  name.starts_with(byte_order_mark) and not is_quoted_by_library("x{name}")
+}
+
+fn is_quoted_by_library(cell: Text) -> Bool {
+  var line = ""
+  csv.add_exact_row(edit line, [cell], ',')
+  line.starts_with(`"`)
 }
 
 fn rows_for(telescope: Telescope, night: [Observation], outcomes: [Attempt?]) -> List<List<Text>> {
@@ -106,30 +138,6 @@ fn cells(
 
 spec fn lines_of(rows: [List<Text>]) -> [u8] {
   rows.flat_map(row => csv.format_row(row, row.size, ',') + "\n")
-}
-
-fn write(rows: [List<Text>]) -> Text {
-  proved require every row in rows { row.size == columns.size }
-  claim if every row in rows { not row[1].starts_with(byte_order_mark) } { reads_as(result, rows) }
-
-  var text = ""
-  for i, row in rows {
-    invariant if every each in rows { not each[1].starts_with(byte_order_mark) } {
-      text == lines_of(rows[..i])
-    }
-
-    // The CSV library would also quote a name just for beginning with a byte-order mark.
-    name = row[1]
-    if name.starts_with(byte_order_mark)
-        and not name.bytes.any(byte => byte is ',' | '"' | '\r' | '\n') {
-      text.add("{row.join(",")}\n")
-    } else {
-      csv.add_exact_row(edit text, row, ',', :lf)
-    }
-  }
-
-  proof lines_read_back(rows)
-  text
 }
 
 proof fn lines_read_back(rows: [List<Text>]) {

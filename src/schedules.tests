@@ -68,6 +68,7 @@ test "a name is quoted if it holds a comma, a double quote or a line break" {
   (name, cell) = each(
     ("M31, core", `"M31, core"`),
     (`The "Eyes"`, `"The ""Eyes"""`),
+    ("\u{feff}M31, core", "\"\u{feff}M31, core\""),
     ("a\nb", "\"a\nb\""),
     ("a\rb", "\"a\rb\""),
     ("a\r\nb", "\"a\r\nb\""),
@@ -76,7 +77,17 @@ test "a name is quoted if it holds a comma, a double quote or a line break" {
 }
 
 test "no other name is quoted or changed" {
-  name = each("η Car", "=1+1", "-5", "007", "a;b\tc", "a\x1b[2J", `\.`, "\u{feff}M42")
+  name = each(
+    "η Car",
+    "=1+1",
+    "-5",
+    "007",
+    "a;b\tc",
+    "a\x1b[2J",
+    `\.`,
+    "\u{feff}M42",
+    "\u{feff}\u{feff}",
+  )
   expect pointings([name]) == "{header}1,{name},5,0,3,0,finishes\n"
 }
 
