@@ -19,8 +19,5 @@
 - Any gain in tracking time, even a millisecond, is worth the long way round. Every rule turns to a target even if it can track it for 0 s.
 - The plan adds up turning times as the report shows them, each rounded up to a millisecond. Saving one millisecond is reason enough for another start.
 - The CSV's times are rounded from the report's, so a turn of 2.4995 s is 2.5 s there and 3 in the CSV.
-- A name's control characters are kept in the CSV, though the report replaces them.
-- An observation may have just one row. It's a pointing with no exposure, and counts as finished.
-- A list with no observations is refused.
-- Other columns in the list are ignored, even if their names repeat. A needed column that's given twice is refused.
+- An observation with just one row is a pointing with no exposure, and counts as finished.
 - An unknown field in the telescope's file is refused.
