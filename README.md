@@ -34,7 +34,7 @@ Interruptions avoided: 2
 Extra turning time: 47.292 s
 ```
 
-Mount and Rotator are the positions to start from, and Turning is the time to get there, with both axes turning at once. The extra turning time is the new rule's total less the old one's, so it can be negative.
+Mount and Rotator are the positions to start from, and Turning is the time to get there, with both axes turning at once. An interruption is avoided when the old rule is cut short and the new one finishes. The extra turning time is the new rule's total less the old one's, so it can be negative.
 
 Two options may come before or after the files. `--plan` adds a third rule, which plans the whole night. `--csv` prints the choices for the control system in place of the report.
 
@@ -132,15 +132,15 @@ With any options, the program exits with 0 after a report or a CSV, 2 for bad in
 ## What's proved
 These hold for every telescope and every list. The proofs begin at the numbers and names that are read from the two files, and end at those that go into the report or the CSV. They take the list's tracks at their word, so the warnings above still apply.
 
-- **The files are read faithfully.** Each axis has the file's limits, speed and parked position. Each line of an accepted list is read once, in order, and its observations have just its rows' names, times and directions, with every step under half a turn.
-- **A good list is never refused.** A row whose cells can be read is accepted just when it names a target, and is at 0 seconds or continues the row before, with the same name, a later time and no opposite direction. Otherwise a UTF-8 list is only refused for having no rows, a comment, a stray carriage return, a needed column twice, or a line or a cell that can't be read.
+- **The files are read faithfully.** Each axis has the file's limits, speed and parked position. Each line that isn't blank is read once, in order, and in an accepted list each of those below the header gives one row. The observations have just those rows' names, times and directions, with every step under half a turn.
+- **A good list is never refused.** A row whose cells can be read is accepted just when it names a target, and is at 0 seconds or continues the row before, with the same name, a later time and no opposite direction. Otherwise a UTF-8 list is only refused for having no rows, a comment, a stray carriage return, a needed column twice, or a line or a cell that can't be read, as with an open quote or a number that's out of range.
 - **Every rule's starts are sound.** Each faces its target from within the limits, and a target is skipped only if it has no such start. In every millisecond of the tracking time that's given, both axes are within their limits and speeds.
 - **Every rule is judged truly.** An early stop is put down to the right axes and the right cause. The telescope is left where its tracks had got to, within a millionth of a degree. The next turning time is the fewest milliseconds from there, and just the real sequence breaks are marked.
 - **The old rule's choices are the C function's answers,** when it was asked from where that rule left the telescope.
 - **The new rule chooses as described above,** to the millisecond, and never tracks a target for less time than the old rule.
 - **The plan is the best by its four priorities,** out of all possible plans. It tracks each target for just as long as the new rule, and has the same starts if the new rule's night is as good.
 - **The totals add up.** That covers each rule's column, the interruptions avoided, the extra turning time and the turning saved.
-- **The CSV reads back** as the header and one row for each observation, in order, with its number and its name. Each start lasts as long as any can, and its times and outcome belong to it. The times are rounded as described above, and the whole seconds of tracking are safe.
+- **The CSV reads back** as the header and one row for each observation, in order, with its number and its name, unless a name begins with a byte-order mark (U+FEFF). Each start lasts as long as any can, and its times and outcome belong to it. The times are rounded as described above, and the whole seconds of tracking are safe.
 
 The new rule's choosing, and working out what comes of a start, are proved never to crash. The other proofs say nothing of a run that does.
 
@@ -152,7 +152,7 @@ These are only tested too:
 - Comments, cells with line breaks and repeated needed columns are always refused, and other columns are ignored.
 - The command passes what it read to the rules, and prints each result in the right place, with the right words and digits.
 - The CSV has the same starts as the report, from the rule that you asked for. It has no needless quotes, and its lines end in a line feed alone.
-- The CSV reads back when it has an unquoted name that begins with a byte-order mark (U+FEFF).
+- The CSV is as described when a name begins with a byte-order mark.
 - Errors have the right messages, lines, columns and exit codes.
 
 Generated nights are compared with three models that try every start or every plan. They're in src/comparisons.tests, src/plans.tests and src/model.tests, and the last predicts every word of the report and the CSV. To run all the checks, use `stet prove --thorough` and then `stet test --thorough --scripts`.
