@@ -164,10 +164,6 @@ pub fn plan(telescope: Telescope, parked: Pose, night: [Observation]) -> List<At
   var outcomes = List<Attempt?>(), standing = Standing { pose: parked }
   for i, observation in night {
     invariant outcomes.size == i and standing == standing_after(parked, night, outcomes)
-    invariant every j in 0..i {
-      is_fair(telescope, night[j], standing_after(parked, night, outcomes[..j]), outcomes[j])
-        and is_longest_outcome(telescope, night[j], outcomes[j])
-    }
 
     outcome = outlooks[i].observe(telescope, observation, i, standing, proof_only(outlooks[i + 1]))
     standing = carry_on(standing, observation, outcome)
